@@ -1,0 +1,24 @@
+// What the tests of several modules share.
+import ./policy { Policy }
+
+pub const policy_json = """
+  \{
+    "bands": [
+      \{"up_to_celsius": -30, "rate": 0},
+      \{"up_to_celsius": -18, "rate": 0.01},
+      \{"up_to_celsius": 4, "rate": 1},
+      \{"up_to_celsius": 12, "rate": 2}
+    ],
+    "cautious_rate": 3,
+    "reading_lasts_minutes": 30,
+    "grades": [\{"name": "A", "limit": 100}, \{"name": "B", "limit": 300}],
+    "rooms": [
+      \{"name": "deck", "zone": "deck"},
+      \{"name": "bin", "zone": "deck"},
+      \{"name": "freezer", "zone": "freezer"},
+      \{"name": "hold", "zone": "hold"}
+    ]
+  }
+  """
+
+pub fn sample_policy() -> Policy { Policy.parse(policy_json) }
