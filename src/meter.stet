@@ -1,0 +1,129 @@
+// A room's meter adds up what a fish would have spent if it had always been in that room. A lot
+// pays the difference between the totals when it came and when it left, so the passing of time
+// costs the same however many lots are aboard.
+import ./policy { Celsius, Points, Policy, Rate }
+
+// Minutes since the start of 1970 in UTC, for the years 0 to 9999.
+pub type Minute = Int where -1_036_120_320 <= it <= 4_223_371_679
+
+// Each minute is in one of the two counts, depending on whether its temperature was known.
+pub data Exposure { points: Points = 0, measured_minutes: Int = 0, missing_minutes: Int = 0 }
+
+pub fn Exposure.minutes(self) -> Int { @measured_minutes + @missing_minutes }
+
+pub fn Exposure.plus(self, other: Exposure) -> Exposure {
+  Exposure {
+    points: @points + other.points,
+    measured_minutes: @measured_minutes + other.measured_minutes,
+    missing_minutes: @missing_minutes + other.missing_minutes,
+  }
+}
+
+pub fn Exposure.minus(self, other: Exposure) -> Exposure {
+  Exposure {
+    points: @points - other.points,
+    measured_minutes: @measured_minutes - other.measured_minutes,
+    missing_minutes: @missing_minutes - other.missing_minutes,
+  }
+}
+
+// The temperature is none if the sensor was read and gave nothing.
+pub data Reading { taken_at: Minute, temperature: Celsius? }
+
+pub data Meter { total: Exposure = Exposure {}, latest: Reading? = none }
+
+// The temperature that a minute is charged by, if no further reading comes.
+pub spec fn Meter.temperature_in(self, policy: Policy, minute: Int) -> Celsius? {
+  reading = @latest else return none
+  if minute < reading.taken_at + policy.reading_lasts_minutes { reading.temperature } else { none }
+}
+
+// Says that `after` is `before` with each minute of `from..to` charged once, at this room's
+// temperature in that minute.
+pub spec fn Meter.charges(
+  self,
+  policy: Policy,
+  from: Int,
+  to: Int,
+  before: Exposure,
+  after: Exposure,
+) -> Bool {
+  minutes = range_list(from, to)
+  cost = minutes.sum(minute => policy.rate_at(@temperature_in(policy, minute)).units)
+  missing = minutes.count(minute => @temperature_in(policy, minute) is none)
+
+  after.points.units == before.points.units + cost
+    and after.missing_minutes == before.missing_minutes + missing
+    and after.measured_minutes == before.measured_minutes + minutes.size - missing
+}
+
+pub fn Meter.temperature(self, policy: Policy, now: Minute) -> Celsius? {
+  claim result == @temperature_in(policy, now)
+
+  reading = try @latest
+  if now - reading.taken_at < policy.reading_lasts_minutes { reading.temperature } else { none }
+}
+
+// Of two readings in one minute, the costlier one stands.
+pub fn Meter.record(edit self, policy: Policy, reading: Reading) {
+  claim @total == old @total
+
+  if @latest is some(earlier) and earlier.taken_at == reading.taken_at {
+    if policy.rate_at(earlier.temperature) > policy.rate_at(reading.temperature) { return }
+  }
+
+  @latest = reading
+}
+
+// Charges the minutes of `from..to`.
+pub fn Meter.run(edit self, policy: Policy, from: Minute, to: Minute) {
+  require from <= to
+  claim (old self).charges(policy, from, to, old @total, @total)
+  claim @latest == old @latest
+
+  // Time never refunds anything.
+  claim @total.points >= old @total.points
+
+  var measured = 0, rate: Rate = 0
+  if @latest is some(reading) and reading.temperature is some(celsius) {
+    measured = (policy.reading_lasts_minutes - (from - reading.taken_at)).clamp(0, to - from)
+    rate = policy.rate_at(celsius)
+  }
+
+  missing = to - from - measured
+  proof sum_of_two_stretches(self, policy, from, to, measured, rate)
+  @total = @total.plus(Exposure {
+    points: rate * measured + policy.cautious_rate * missing,
+    measured_minutes: measured,
+    missing_minutes: missing,
+  })
+}
+
+// Adding up minute by minute gives the same as multiplying, for a measured stretch that's followed
+// by a missing one.
+proof fn sum_of_two_stretches(
+  meter: Meter,
+  policy: Policy,
+  from: Int,
+  to: Int,
+  measured: Int,
+  rate: Rate,
+) {
+  require 0 <= measured <= to - from
+  require every minute in from..from + measured {
+    meter.temperature_in(policy, minute) is not none
+      and policy.rate_at(meter.temperature_in(policy, minute)) == rate
+  }
+
+  require every minute in from + measured..to { meter.temperature_in(policy, minute) is none }
+  decreases to - from
+  claim range_list(from, to)
+      .sum(minute => policy.rate_at(meter.temperature_in(policy, minute)).units)
+    == rate.units * measured + policy.cautious_rate.units * (to - from - measured)
+  claim range_list(from, to).count(minute => meter.temperature_in(policy, minute) is none)
+    == to - from - measured
+
+  if from < to {
+    sum_of_two_stretches(meter, policy, from, to - 1, min(measured, to - 1 - from), rate)
+  }
+}
