@@ -9,7 +9,7 @@ pub type Minute = Int where -1_036_120_320 <= it <= 4_223_371_679
 // Each minute is in one of the two counts, depending on whether its temperature was known.
 pub data Exposure { points: Points = 0, measured_minutes: Int = 0, missing_minutes: Int = 0 }
 
-pub fn Exposure.minutes(self) -> Int { @measured_minutes + @missing_minutes }
+pub spec fn Exposure.counted(self) -> Int { @measured_minutes + @missing_minutes }
 
 pub fn Exposure.plus(self, other: Exposure) -> Exposure {
   Exposure {
@@ -38,23 +38,13 @@ pub spec fn Meter.temperature_in(self, policy: Policy, minute: Int) -> Celsius? 
   if minute < reading.taken_at + policy.reading_lasts_minutes { reading.temperature } else { none }
 }
 
-// Says that `after` is `before` with each minute of `from..to` charged once, at this room's
-// temperature in that minute.
-pub spec fn Meter.charges(
-  self,
-  policy: Policy,
-  from: Int,
-  to: Int,
-  before: Exposure,
-  after: Exposure,
-) -> Bool {
-  minutes = range_list(from, to)
-  cost = minutes.sum(minute => policy.rate_at(@temperature_in(policy, minute)).units)
-  missing = minutes.count(minute => @temperature_in(policy, minute) is none)
+// The cost of `from..to`, added up a minute at a time, in the smallest units of Points.
+pub spec fn Meter.cost(self, policy: Policy, from: Int, to: Int) -> Int {
+  range_list(from, to).sum(minute => policy.rate_at(@temperature_in(policy, minute)).units)
+}
 
-  after.points.units == before.points.units + cost
-    and after.missing_minutes == before.missing_minutes + missing
-    and after.measured_minutes == before.measured_minutes + minutes.size - missing
+pub spec fn Meter.missing(self, policy: Policy, from: Int, to: Int) -> Int {
+  range_list(from, to).count(minute => @temperature_in(policy, minute) is none)
 }
 
 pub fn Meter.temperature(self, policy: Policy, now: Minute) -> Celsius? {
@@ -78,7 +68,9 @@ pub fn Meter.record(edit self, policy: Policy, reading: Reading) {
 // Charges the minutes of `from..to`.
 pub fn Meter.run(edit self, policy: Policy, from: Minute, to: Minute) {
   require from <= to
-  claim (old self).charges(policy, from, to, old @total, @total)
+  claim @total.points.units == old @total.points.units + (old self).cost(policy, from, to)
+  claim @total.missing_minutes == old @total.missing_minutes + (old self).missing(policy, from, to)
+  claim @total.counted() == (old @total).counted() + to - from
   claim @latest == old @latest
 
   // Time never refunds anything.
@@ -117,11 +109,9 @@ proof fn sum_of_two_stretches(
 
   require every minute in from + measured..to { meter.temperature_in(policy, minute) is none }
   decreases to - from
-  claim range_list(from, to)
-      .sum(minute => policy.rate_at(meter.temperature_in(policy, minute)).units)
+  claim meter.cost(policy, from, to)
     == rate.units * measured + policy.cautious_rate.units * (to - from - measured)
-  claim range_list(from, to).count(minute => meter.temperature_in(policy, minute) is none)
-    == to - from - measured
+  claim meter.missing(policy, from, to) == to - from - measured
 
   if from < to {
     sum_of_two_stretches(meter, policy, from, to - 1, min(measured, to - 1 - from), rate)

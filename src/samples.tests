@@ -1,4 +1,5 @@
 // What the tests of several modules share.
+import ./factory { Factory }
 import ./policy { Policy }
 
 pub const policy_json = """
@@ -22,3 +23,14 @@ pub const policy_json = """
   """
 
 pub fn sample_policy() -> Policy { Policy.parse(policy_json) }
+
+// For its first 30 minutes, a minute costs 2 on deck, 1 in the bin, 0.01 in the freezer and nothing
+// in the hold.
+pub fn sample_factory() -> Factory {
+  var ship = Factory.new(sample_policy(), 0)
+  ship.record_temperature("deck", 8)
+  ship.record_temperature("bin", 2)
+  ship.record_temperature("freezer", -25)
+  ship.record_temperature("hold", -32)
+  ship
+}

@@ -1,0 +1,185 @@
+// Follows every lot of fish through the ship. Tell a Factory what happens in the order that it
+// happens. Only `advance` charges for time, and everything else takes place at the present minute.
+import ./meter { Exposure, Meter, Minute, Reading }
+import ./policy { Celsius, Policy }
+
+pub type Kind = haul | batch | block | pallet
+
+// `room` is a position in the policy's rooms.
+pub data Stay { room: Size, meter_on_entry: Exposure }
+pub type Place = aboard(Stay) | finished(at: Minute)
+
+// The haul that a lot's minutes are counted from.
+pub data Origin { haul: Text, hauled_at: Minute }
+
+// `carried` is what the lot had spent when it came to this place.
+pub data Lot { kind: Kind, origin: Origin, carried: Exposure, place: Place }
+
+pub type Refusal =
+  | in_the_past
+  | unknown_room(Text)
+  | unknown_lot(Text)
+  | lot_is_finished(Text)
+  | name_is_taken(Text)
+
+pub Refusal is Shown {
+  fn text(self) -> Text {
+    match self {
+      :in_the_past => "that time has already been counted"
+      :unknown_room(name) => "the policy has no room called {name}"
+      :unknown_lot(name) => "there's no lot called {name} at that time"
+      :lot_is_finished(name) => "{name} was already used up or finished"
+      :name_is_taken(name) => "the name {name} has been used before"
+    }
+  }
+}
+
+// Finished lots are kept, so that a name can't come back with a clean record.
+pub type Factory {
+  pub readonly policy: Policy,
+  pub readonly now: Minute,
+  pub readonly lots: Map<Text, Lot>,
+  pub readonly meters: List<Meter>,
+}
+  claim @meters.size == @policy.rooms.size
+  // Every minute since hauling is counted exactly once.
+  claim every _, lot in @lots { lot.is_fully_counted(@meters, @now) }
+  // No lot is forgotten, and its exposure never goes down.
+  claim every pub method {
+    @policy == old @policy
+      and every name, _ in old @lots { @lots.has(name) and @spent(name) >= (old self).spent(name) }
+  }
+
+spec fn Lot.is_fully_counted(self, meters: [Meter], now: Int) -> Bool {
+  match @place {
+    :finished(at) => @carried.counted() == at - @origin.hauled_at
+    :aboard(stay) => stay.room < meters.size
+      and @carried.counted() + meters[stay.room].total.counted() - stay.meter_on_entry.counted()
+        == now - @origin.hauled_at
+  }
+}
+
+pub fn Factory.new(take policy: Policy, now: Minute) -> Factory {
+  Factory { meters: policy.rooms.map(_ => Meter {}), policy, now, lots: Map() }
+}
+
+fn Factory.exposure_of(self, lot: Lot) -> Exposure {
+  match lot.place {
+    :finished(_) => lot.carried
+    :aboard(stay) => lot.carried.plus(@meters[stay.room].total.minus(stay.meter_on_entry))
+  }
+}
+
+// What a lot has spent so far, or none if there's no such lot.
+pub fn Factory.exposure(self, name: Str) -> Exposure? {
+  claim (result is not none) == @lots.has(name)
+  claim if result is some(exposure) and @lots.get(name) is some(lot) {
+    end = if lot.place is :finished(at) { at } else { @now }
+    exposure.points.units == @spent(name) and exposure.counted() == end - lot.origin.hauled_at
+  }
+
+  @exposure_of(try @lots.get(name))
+}
+
+// A lot's exposure in the smallest units of Points, or 0 if there's no such lot.
+pub spec fn Factory.spent(self, name: Str) -> Int {
+  lot = @lots.get(name) else return 0
+  :aboard(stay) = lot.place else return lot.carried.points.units
+  meter = @meters.get(stay.room) else return 0
+  lot.carried.points.units + meter.total.points.units - stay.meter_on_entry.points.units
+}
+
+fn Factory.find_room(self, name: Str) -> Size {
+  @policy.rooms.find_where(room => room.name == name) else fail Refusal.unknown_room(name)
+}
+
+fn Factory.find_aboard(self, name: Str) -> Lot {
+  lot = @lots.get(name) else fail Refusal.unknown_lot(name)
+  if lot.place is :finished(_) { fail Refusal.lot_is_finished(name) }
+  lot
+}
+
+fn Factory.entering(self, room: Size) -> Place {
+  :aboard(Stay { room, meter_on_entry: @meters[room].total })
+}
+
+pub spec fn Factory.has_room(self, name: Str) -> Bool {
+  @policy.rooms.any(room => room.name == name)
+}
+
+pub spec fn Factory.is_aboard(self, name: Str) -> Bool {
+  @lots.get(name) is some(lot) and lot.place is :aboard(_)
+}
+
+pub spec fn Factory.is_in(self, name: Str, room: Str) -> Bool {
+  @lots.get(name) is some(lot)
+    and lot.place is :aboard(stay)
+    and @policy.rooms.get(stay.room) is some(found)
+    and found.name == room
+}
+
+// Lets time pass until `to`.
+pub fn Factory.advance(edit self, to: Minute) {
+  claim fails == (to < old @now)
+  claim if fails { identical(self, old self) } else { @now == to and identical(@lots, old @lots) }
+
+  // Each lot aboard pays for each minute, at the temperature of the room that it's in.
+  claim if succeeds {
+    every name, lot in @lots {
+      if lot.place is :aboard(stay) {
+        @spent(name)
+          == (old self).spent(name) + (old @meters)[stay.room].cost(@policy, old @now, to)
+      }
+    }
+  }
+
+  if to < @now { fail Refusal.in_the_past }
+  for edit meter in @meters { meter.run(@policy, @now, to) }
+  @now = to
+}
+
+// The temperature applies from the present minute on. Pass none if the sensor has failed.
+pub fn Factory.record_temperature(edit self, room: Str, temperature: Celsius?) {
+  claim succeeds == @has_room(room)
+  claim if fails { identical(self, old self) }
+  claim every name: Text { @spent(name) == (old self).spent(name) }
+
+  position = @find_room(room)
+  @meters[position].record(@policy, Reading { taken_at: @now, temperature })
+}
+
+// Starts the clock for a new haul.
+pub fn Factory.haul(edit self, name: Str, room: Str) {
+  claim succeeds == (@has_room(room) and not (old @lots).has(name))
+  claim if fails { identical(self, old self) }
+  claim if succeeds {
+    @spent(name) == 0 and @lots[name].origin.hauled_at == @now and @is_in(name, room)
+  }
+
+  claim every other: Text { other == name or @spent(other) == (old self).spent(other) }
+
+  if @lots.has(name) { fail Refusal.name_is_taken(name) }
+  place = @entering(@find_room(room))
+  origin = Origin { haul: name, hauled_at: @now }
+  @lots[name] = Lot { kind: :haul, origin, carried: Exposure {}, place }
+}
+
+pub fn Factory.move(edit self, name: Str, room: Str) {
+  claim succeeds == (@has_room(room) and (old self).is_aboard(name))
+  claim if fails { identical(self, old self) } else { @is_in(name, room) }
+  claim every any_name: Text { @spent(any_name) == (old self).spent(any_name) }
+
+  lot = @find_aboard(name)
+  place = @entering(@find_room(room))
+  @lots[name] = Lot { ..lot, carried: @exposure_of(lot), place }
+}
+
+// Stops the clock for a lot that was landed, discarded or used up.
+pub fn Factory.finish(edit self, name: Str) {
+  claim succeeds == (old self).is_aboard(name)
+  claim if fails { identical(self, old self) } else { @lots[name].place == :finished(@now) }
+  claim every any_name: Text { @spent(any_name) == (old self).spent(any_name) }
+
+  lot = @find_aboard(name)
+  @lots[name] = Lot { ..lot, carried: @exposure_of(lot), place: :finished(@now) }
+}
