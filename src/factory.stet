@@ -1,9 +1,15 @@
 // Follows every lot of fish through the ship. Tell a Factory what happens in the order that it
 // happens. Only `advance` charges for time, and everything else takes place at the present minute.
+part mixing
+
 import ./meter { Exposure, Meter, Minute, Reading }
-import ./policy { Celsius, Policy }
+import ./policy { Celsius, Points, Policy }
 
 pub type Kind = haul | batch | block | pallet
+pub type Product = Kind where it != :haul
+
+// A lot that goes into a mix. Unless it's used up, the rest of it stays where it is.
+pub data Ingredient { lot: Text, is_used_up: Bool }
 
 // `room` is a position in the policy's rooms.
 pub data Stay { room: Size, meter_on_entry: Exposure }
@@ -21,6 +27,8 @@ pub type Refusal =
   | unknown_lot(Text)
   | lot_is_finished(Text)
   | name_is_taken(Text)
+  | no_ingredients
+  | named_twice(Text)
 
 pub Refusal is Shown {
   fn text(self) -> Text {
@@ -30,6 +38,8 @@ pub Refusal is Shown {
       :unknown_lot(name) => "there's no lot called {name} at that time"
       :lot_is_finished(name) => "{name} was already used up or finished"
       :name_is_taken(name) => "the name {name} has been used before"
+      :no_ingredients => "a mix needs at least one ingredient"
+      :named_twice(name) => "{name} is named twice"
     }
   }
 }
@@ -93,10 +103,10 @@ fn Factory.find_room(self, name: Str) -> Size {
   @policy.rooms.find_where(room => room.name == name) else fail Refusal.unknown_room(name)
 }
 
-fn Factory.find_aboard(self, name: Str) -> Lot {
+fn Factory.find_aboard(self, name: Str) -> (Lot, Stay) {
   lot = @lots.get(name) else fail Refusal.unknown_lot(name)
-  if lot.place is :finished(_) { fail Refusal.lot_is_finished(name) }
-  lot
+  :aboard(stay) = lot.place else fail Refusal.lot_is_finished(name)
+  (lot, stay)
 }
 
 fn Factory.entering(self, room: Size) -> Place {
@@ -169,7 +179,7 @@ pub fn Factory.move(edit self, name: Str, room: Str) {
   claim if fails { identical(self, old self) } else { @is_in(name, room) }
   claim every any_name: Text { @spent(any_name) == (old self).spent(any_name) }
 
-  lot = @find_aboard(name)
+  (lot, _) = @find_aboard(name)
   place = @entering(@find_room(room))
   @lots[name] = Lot { ..lot, carried: @exposure_of(lot), place }
 }
@@ -180,6 +190,6 @@ pub fn Factory.finish(edit self, name: Str) {
   claim if fails { identical(self, old self) } else { @lots[name].place == :finished(@now) }
   claim every any_name: Text { @spent(any_name) == (old self).spent(any_name) }
 
-  lot = @find_aboard(name)
+  (lot, _) = @find_aboard(name)
   @lots[name] = Lot { ..lot, carried: @exposure_of(lot), place: :finished(@now) }
 }

@@ -1,7 +1,5 @@
 import ./samples { sample_factory }
 
-fn Factory.points(self, name: Str) -> policy.Points { @exposure_of(@lots[name]).points }
-
 test "a haul pays for each room on its path, from the minute that it's hauled" {
   var ship = sample_factory()
   ship.advance(5)
@@ -43,4 +41,61 @@ test "what can't have happened is refused" {
   expect ship.move("H2", "hold") fails :unknown_lot("H2")
   expect ship.move("H1", "galley") fails :unknown_room("galley")
   expect ship.record_temperature("galley", 20) fails :unknown_room("galley")
+}
+
+fn all_of(lot: Str) -> Ingredient { Ingredient { lot, is_used_up: true } }
+fn part_of(lot: Str) -> Ingredient { Ingredient { lot, is_used_up: false } }
+
+// At minute 20, the older haul has spent 20 in the bin, and the newer one 30 on deck.
+fn two_hauls() -> Factory {
+  var ship = sample_factory()
+  ship.haul("older", "bin")
+  ship.advance(5)
+  ship.haul("newer", "deck")
+  ship.advance(20)
+  ship
+}
+
+test "a batch takes the worst exposure, which needn't be the oldest haul's" {
+  var ship = two_hauls()
+  var ingredients = [all_of("older"), all_of("newer")]
+  if each(false, true) { ingredients.reverse() }
+  ship.repack("B1", :batch, "bin", ingredients)
+  ship.advance(21)
+  expect ship.exposure("B1") == Exposure { points: 31, measured_minutes: 16 }
+  expect ship.lots["B1"].origin == Origin { haul: "newer", hauled_at: 5 }
+  expect ship.lots["older"].place == :finished(20)
+  expect ship.points("older") == 20
+}
+
+test "what's left of a haul keeps spending, apart from its block" {
+  var ship = two_hauls()
+  ship.repack("K1", :block, "hold", [part_of("newer")])
+  ship.advance(30)
+  expect ship.points("K1") == 30
+  expect ship.points("newer") == 50
+}
+
+test "a pallet takes its worst block, and passes that on when it's unpacked" {
+  var ship = two_hauls()
+  ship.repack("K1", :block, "hold", [all_of("older")])
+  ship.repack("K2", :block, "hold", [all_of("newer")])
+  (first, second) = each(("K1", "K2"), ("K2", "K1"))
+  ship.repack("P1", :pallet, "hold", [all_of(first)])
+  ship.add("P1", [all_of(second)])
+  ship.repack("K3", :block, "hold", [part_of("P1")])
+  expect ship.points("P1") == 30 and ship.points("K3") == 30
+  expect ship.lots["P1"].kind == :pallet
+  expect ship.lots["K3"].origin.haul == "newer"
+}
+
+test "a mix that can't have happened is refused, and uses nothing up" {
+  var ship = two_hauls()
+  older = all_of("older")
+  expect ship.repack("B1", :batch, "bin", []) fails :no_ingredients
+  expect ship.repack("B1", :batch, "bin", [older, all_of("H9")]) fails :unknown_lot("H9")
+  expect ship.repack("B1", :batch, "bin", [older, part_of("older")]) fails :named_twice("older")
+  expect ship.repack("newer", :batch, "bin", [older]) fails :name_is_taken("newer")
+  expect ship.add("older", [older]) fails :named_twice("older")
+  expect ship.lots == two_hauls().lots
 }

@@ -1,0 +1,170 @@
+// Batching and repacking, which carry exposure from one lot to another.
+part of factory
+
+// Whether these are different lots that are all aboard.
+pub spec fn Factory.can_mix(self, ingredients: [Ingredient]) -> Bool {
+  ingredients.size > 0 and every i in 0..ingredients.size {
+    @is_aboard(ingredients[i].lot) and every j in 0..i { ingredients[j].lot != ingredients[i].lot }
+  }
+}
+
+// A lot that's named twice is refused, because it's probably a slip for another lot, whose exposure
+// would then be left out of the mix.
+fn Factory.check_ingredients(self, ingredients: [Ingredient]) {
+  claim succeeds == @can_mix(ingredients)
+
+  if ingredients.is_empty() { fail Refusal.no_ingredients }
+  var seen = Set<Text>()
+  for i, ingredient in ingredients {
+    invariant every name: Text {
+      seen.has(name) == any j in 0..i { ingredients[j].lot == name }
+    }
+
+    invariant every k in 0..i {
+      @is_aboard(ingredients[k].lot)
+        and every j in 0..k { ingredients[j].lot != ingredients[k].lot }
+    }
+
+    _ = @find_aboard(ingredient.lot)
+    if not seen.add(ingredient.lot) { fail Refusal.named_twice(ingredient.lot) }
+  }
+}
+
+// The name of the ingredient that has spent the most. A tie goes to the first.
+fn Factory.worst_of(self, ingredients: [Ingredient]) -> Text {
+  proved require @can_mix(ingredients)
+  claim any ingredient in ingredients { ingredient.lot == result }
+  claim every ingredient in ingredients { @spent(ingredient.lot) <= @spent(result) }
+
+  var worst = 0
+  for i, ingredient in ingredients {
+    invariant 0 <= worst < ingredients.size
+    invariant every j in 0..i { @spent(ingredients[j].lot) <= @spent(ingredients[worst].lot) }
+
+    if @points(ingredient.lot) > @points(ingredients[worst].lot) { worst = i }
+  }
+
+  ingredients[worst].lot
+}
+
+fn Factory.points(self, name: Str) -> Points {
+  claim result.units == @spent(name)
+
+  @exposure_of(@lots[name]).points
+}
+
+// A lot that enters `room` now, with the whole record of `source`.
+fn Factory.heir_of(self, source: Str, kind: Kind, room: Size) -> Lot {
+  lot = @lots[source]
+  Lot { kind, origin: lot.origin, carried: @exposure_of(lot), place: @entering(room) }
+}
+
+fn Factory.use_up(edit self, ingredients: [Ingredient]) {
+  proved require @can_mix(ingredients)
+  claim succeeds
+  claim identical(self, Factory { ..old self, lots: @lots })
+  claim every name: Text {
+    @lots.has(name) == (old @lots).has(name) and @spent(name) == (old self).spent(name)
+  }
+
+  claim every name: Text {
+    if uses_up(ingredients, name) {
+      not @is_aboard(name)
+    } else {
+      @lots.get(name) == (old @lots).get(name)
+    }
+  }
+
+  for i, ingredient in ingredients {
+    invariant identical(self, Factory { ..old self, lots: @lots })
+    invariant every name: Text {
+      @lots.has(name) == (old @lots).has(name) and @spent(name) == (old self).spent(name)
+    }
+
+    invariant every name: Text {
+      if uses_up(ingredients[..i], name) {
+        not @is_aboard(name)
+      } else {
+        @lots.get(name) == (old @lots).get(name)
+      }
+    }
+
+    if ingredient.is_used_up { @finish(ingredient.lot) }
+  }
+}
+
+pub spec fn uses_up(ingredients: [Ingredient], name: Str) -> Bool {
+  any ingredient in ingredients { ingredient.is_used_up and ingredient.lot == name }
+}
+
+// Makes a new batch, block or pallet out of other lots.
+pub fn Factory.repack(
+  edit self,
+  name: Str,
+  product: Product,
+  room: Str,
+  ingredients: [Ingredient],
+) {
+  claim succeeds
+    == (@has_room(room) and not (old @lots).has(name) and (old self).can_mix(ingredients))
+  claim if fails { identical(self, old self) } else { @is_in(name, room) }
+
+  // The mix has the worst exposure among its ingredients.
+  claim if succeeds {
+    every each in ingredients { @spent(name) >= (old self).spent(each.lot) }
+  }
+
+  claim if succeeds {
+    any each in ingredients {
+      @spent(name) == (old self).spent(each.lot)
+        and @lots[name].origin == (old @lots)[each.lot].origin
+    }
+  }
+
+  claim every other: Text { other == name or @spent(other) == (old self).spent(other) }
+
+  // Fish that's left over stays where it was, with its clock running.
+  claim every other: Text {
+    other == name or uses_up(ingredients, other) or @lots.get(other) == (old @lots).get(other)
+  }
+
+  if @lots.has(name) { fail Refusal.name_is_taken(name) }
+  position = @find_room(room)
+  @check_ingredients(ingredients)
+  mix = @heir_of(@worst_of(ingredients), product, position)
+  @use_up(ingredients)
+  @lots[name] = mix
+}
+
+// Adds fish to a lot that already exists, such as a pallet that's being filled.
+pub fn Factory.add(edit self, name: Str, ingredients: [Ingredient]) {
+  claim succeeds
+    == ((old self).is_aboard(name)
+      and (old self).can_mix(ingredients)
+      and not ingredients.any(each => each.lot == name))
+  claim if fails { identical(self, old self) }
+  claim every room: Text { @is_in(name, room) == (old self).is_in(name, room) }
+
+  // The lot has the worst exposure among what it held and what was added.
+  claim if succeeds {
+    every each in ingredients { @spent(name) >= (old self).spent(each.lot) }
+  }
+
+  claim @spent(name) == (old self).spent(name)
+    or any each in ingredients { @spent(name) == (old self).spent(each.lot) }
+  claim every other: Text { other == name or @spent(other) == (old self).spent(other) }
+
+  // Fish that's left over stays where it was, with its clock running.
+  claim every other: Text {
+    other == name or uses_up(ingredients, other) or @lots.get(other) == (old @lots).get(other)
+  }
+
+  (lot, stay) = @find_aboard(name)
+  @check_ingredients(ingredients)
+  if ingredients.any(each => each.lot == name) { fail Refusal.named_twice(name) }
+  worst = @worst_of(ingredients)
+  source: Str = if @points(worst) > @points(name) { worst } else { name }
+  mix = @heir_of(source, lot.kind, stay.room)
+  @use_up(ingredients)
+  @lots[name] = mix
+}
