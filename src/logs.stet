@@ -1,0 +1,100 @@
+// Reads the foreman's two CSV logs: one of handling, and one of temperatures.
+import csv
+import time { Timestamp }
+import ./factory { Ingredient }
+import ./journal { Entry, Event }
+import ./policy { Celsius, Name }
+
+pub data BadRow { line: Size, problem: Problem }
+
+pub table Problem      | message: Str {
+  needs_room           | "this action needs a room"
+  takes_no_room        | "this action takes no room"
+  takes_no_ingredients | "this action takes nothing in all_of or part_of"
+}
+
+pub BadRow is Shown {
+  fn text(self) -> Text { "line {@line}: {@problem.message}" }
+}
+
+table Action | has_room: Bool | has_ingredients: Bool {
+  haul       | true           | false
+  move       | true           | false
+  batch      | true           | true
+  block      | true           | true
+  pallet     | true           | true
+  add        | false          | true
+  finish     | false          | false
+}
+
+// Spaces separate the names in a list of ingredients.
+type LotName = Text where it.words().count() == 1, "must be one word"
+
+// Both logs have this column, beside their own.
+data Timed { time: Timestamp }
+data HandlingRow { action: Action, lot: LotName, room: Text, all_of: Text, part_of: Text }
+data TemperatureRow { room: Name, celsius: Celsius? }
+
+Timed is csv.Csv
+HandlingRow is csv.Csv
+TemperatureRow is csv.Csv
+
+fn HandlingRow.ingredients(self) -> List<Ingredient> {
+  @all_of.words().map(lot => Ingredient { lot, is_used_up: true })
+    + @part_of.words().map(lot => Ingredient { lot, is_used_up: false })
+}
+
+// A cell that the action has no use for is refused, since it may stand for a move or a mix that
+// would otherwise go uncharged.
+fn HandlingRow.event(self) -> Event {
+  ingredients = @ingredients()
+  if @action.has_room and @room.is_empty() { fail Problem.needs_room }
+  if not @action.has_room and not @room.is_empty() { fail Problem.takes_no_room }
+  if not @action.has_ingredients and not ingredients.is_empty() {
+    fail Problem.takes_no_ingredients
+  }
+
+  match @action {
+    :haul => :haul(@lot, @room)
+    :move => :move(@lot, @room)
+    :batch => :repack(@lot, :batch, @room, ingredients)
+    :block => :repack(@lot, :block, @room, ingredients)
+    :pallet => :repack(@lot, :pallet, @room, ingredients)
+    :add => :add(@lot, ingredients)
+    :finish => :finish(@lot)
+  }
+}
+
+fn read_entries<Row: csv.Csv + Owned>(
+  text: Str,
+  event_of: fn(Row) -> Event fails Problem,
+) -> List<Entry> {
+  // A Norwegian spreadsheet separates its cells with semicolons, and writes a decimal comma.
+  separator = csv.guess_separator(text)
+  decimal_mark: csv.DecimalMark = if separator == ';' { :comma } else { :point }
+  options = csv.RecordOptions { trim_cells: true, decimal_mark }
+
+  var reader = csv.named_reader(text, separator), entries = List<Entry>()
+  while reader.next() {
+    if reader.row.all(cell => cell.is_blank()) { continue }
+    line = reader.line
+    time = reader.decode<Timed>(options).time
+    event = event_of(reader.decode<Row>(options)) catch Problem(problem) {
+      fail BadRow { line, problem }
+    }
+
+    entries.push(Entry { line, time, event })
+  }
+
+  // This checks the header, so that a lone row with no header isn't taken for an empty log.
+  if entries.is_empty() { _ = csv.decode<Row>(text, separator, options) }
+  entries
+}
+
+pub fn read_handling(text: Str) -> List<Entry> {
+  read_entries<HandlingRow>(text, row => row.event())
+}
+
+pub fn read_temperatures(text: Str) -> List<Entry> {
+  read_entries<TemperatureRow>(text, row => Event.reading(row.room, row.celsius))
+}

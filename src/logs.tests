@@ -1,0 +1,65 @@
+const handling_header = "time,action,lot,room,all_of,part_of\n"
+const noon = "2027-01-05T12:00:00+01:00"
+
+fn event_in(cells: Str) -> Event { read_handling("{handling_header}{noon},{cells}\n")[0].event }
+
+fn refusal_of(cells: Str) -> Text {
+  _ = event_in(cells) catch e { return "{e}" }
+  "accepted"
+}
+
+test "each action is read" {
+  whole = Ingredient { lot: "H1", is_used_up: true }
+  parts: List<Ingredient> = ["H2", "H3"].map(lot => Ingredient { lot, is_used_up: false })
+  expect event_in("haul,H1,deck,,") == :haul("H1", "deck")
+  expect event_in(" move , Trål-1 , aft hold ,,") == :move("Trål-1", "aft hold")
+  expect event_in("batch,B1,bin,H1,H2  H3")
+    == :repack("B1", :batch, "bin", [whole, parts[0], parts[1]])
+  expect event_in("block,K1,freezer,,H2 H3") == :repack("K1", :block, "freezer", parts)
+  expect event_in("pallet,P1,hold,H1,") == :repack("P1", :pallet, "hold", [whole])
+  expect event_in("add,P1,,H1,") == :add("P1", [whole])
+  expect event_in("finish,P1,,,") == :finish("P1")
+}
+
+test "a row that doesn't fit its action is refused" {
+  expect event_in("haul,H1,,,") fails BadRow { line: 2, problem: :needs_room }
+  expect event_in("add,P1,hold,K1,") fails BadRow { line: 2, problem: :takes_no_room }
+  expect event_in("move,P1,hold,,K1") fails BadRow { line: 2, problem: :takes_no_ingredients }
+  expect refusal_of("haul,H 1,deck,,").contains("must be one word")
+  expect refusal_of("haul,,deck,,").contains("must be one word")
+  expect refusal_of("fry,H1,deck,,").contains("action")
+}
+
+test "temperatures are read from a Norwegian spreadsheet" {
+  entries =
+    read_temperatures("\u{feff}time;room;celsius\r\n{noon};hold;-24,5\r\n;;\r\n{noon};deck;\r\n")
+  expect entries.map(entry => entry.line) == [2, 4]
+  expect entries[0].event == :reading("hold", -24.5)
+  expect entries[1].event == :reading("deck", none)
+  expect entries[0].time == Timestamp.parse("2027-01-05T11:00:00Z")
+}
+
+test "a time with no offset, or an impossible temperature, is refused" {
+  header = "time,room,celsius\n"
+  expect read_temperatures("{header}2027-10-31T02:30:00,hold,-20") fails csv.RecordError {
+    column: "time",
+    ..,
+  }
+
+  expect read_temperatures("{header}{noon},hold,-999") fails csv.RecordError {
+    column: "celsius",
+    ..,
+  }
+}
+
+test "a misspelled column is refused" {
+  expect read_temperatures("time,room,celcius\n{noon},hold,-20") fails csv.RecordError {
+    column: "celsius",
+    ..,
+  }
+}
+
+test "a log may have no rows, but it needs its header" {
+  expect read_handling(handling_header).is_empty()
+  expect read_temperatures("{noon},hold,-20") fails csv.RecordError { .. }
+}
