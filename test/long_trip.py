@@ -1,0 +1,57 @@
+#!/usr/bin/env python3
+# Runs the built program on a six-week trip: ten rooms that are read every minute, and 40,320 blocks
+# on 1,008 pallets. It runs in an empty folder.
+import json
+import os
+import subprocess
+from datetime import datetime, timedelta, timezone
+
+HOURS = 6 * 7 * 24
+END = HOURS * 60 + 180
+FREEZERS = [f"freezer-{n}" for n in range(8)]
+CELSIUS = {"deck": 3, "hold": -25, **{name: -35 for name in FREEZERS}}
+
+
+def stamp(minute):
+    return (datetime(2027, 1, 1, tzinfo=timezone.utc) + timedelta(minutes=minute)).isoformat()
+
+
+with open("policy.json", "w") as file:
+    json.dump({
+        "bands": [{"up_to_celsius": -18, "rate": 0.001}, {"up_to_celsius": 4, "rate": 1}],
+        "cautious_rate": 3,
+        "reading_lasts_minutes": 1,
+        "grades": [{"name": "A", "limit": 60}, {"name": "B", "limit": 200}],
+        "rooms": [{"name": name, "zone": name.split("-")[0]} for name in CELSIUS],
+    }, file)
+
+with open("temperatures.csv", "w") as file:
+    file.write("time,room,celsius\n")
+    stamps = [stamp(minute) for minute in range(END + 1)]
+    for room, celsius in CELSIUS.items():
+        file.writelines(f"{time},{room},{celsius}\n" for time in stamps)
+
+with open("handling.csv", "w") as file:
+    file.write("time,action,lot,room,all_of,part_of\n")
+    for hour in range(HOURS):
+        start = hour * 60
+        blocks = [f"K{hour}-{n}" for n in range(40)]
+        file.write(f"{stamp(start)},haul,H{hour},deck,,\n")
+        for n, block in enumerate(blocks):
+            file.write(f"{stamp(start + n + 1)},block,{block},{FREEZERS[n % 8]},,H{hour}\n")
+        file.write(f"{stamp(start + 40)},finish,H{hour},,,\n")
+        file.write(f"{stamp(start + 220)},pallet,P{hour},hold,{' '.join(blocks)},\n")
+
+command = [os.environ["PROGRAM"], "policy.json", "handling.csv", "temperatures.csv"]
+report = subprocess.check_output(command + ["--all", "--at", stamp(END)], encoding="utf-8", timeout=60)
+assert "Waiting to be frozen: 0 lots" in report
+assert sum(" block " in line for line in report.splitlines()) == HOURS * 40
+
+# A pallet's worst block spent 40 minutes on deck, and has been frozen ever since.
+pallets = [line.split() for line in report.splitlines() if " pallet " in line]
+assert len(pallets) == HOURS
+for lot, _, _, _, grade, spent, *_, missing in pallets:
+    thousandths = 40_000 + END - int(lot[1:]) * 60 - 40
+    assert round(float(spent) * 1000) == thousandths, (lot, spent)
+    assert grade == ("A" if thousandths <= 60_000 else "B"), (lot, grade)
+    assert missing == "0m", (lot, missing)
