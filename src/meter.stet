@@ -54,11 +54,12 @@ pub fn Meter.temperature(self, policy: Policy, now: Minute) -> Celsius? {
   if now - reading.taken_at < policy.reading_lasts_minutes { reading.temperature } else { none }
 }
 
-// Of two readings in one minute, the costlier one stands.
+// Of two readings in one minute, the costlier one stands, and a missing one wins a tie.
 pub fn Meter.record(edit self, policy: Policy, reading: Reading) {
   claim @total == old @total
 
   if @latest is some(earlier) and earlier.taken_at == reading.taken_at {
+    if earlier.temperature is none { return }
     if policy.rate_at(earlier.temperature) > policy.rate_at(reading.temperature) { return }
   }
 

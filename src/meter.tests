@@ -26,6 +26,11 @@ test "the costlier of two readings in a minute stands, in either order" {
   expect total_after([4, none], 5).points == 15
 }
 
+test "a missing reading wins a tie, in either order" {
+  expect total_after([none, 25], 5) == Exposure { points: 15, missing_minutes: 5 }
+  expect total_after([25, none], 5) == Exposure { points: 15, missing_minutes: 5 }
+}
+
 test "ten thousand years at the highest rate don't overflow" {
   var meter = Meter {}
   meter.run(Policy { ..sample_policy(), cautious_rate: 100_000 }, -1_036_120_320, 4_223_371_679)
