@@ -132,6 +132,7 @@ pub spec fn Factory.is_in(self, name: Str, room: Str) -> Bool {
 pub fn Factory.advance(edit self, to: Minute) {
   claim fails == (to < old @now)
   claim if fails { identical(self, old self) } else { @now == to and identical(@lots, old @lots) }
+  claim every i in 0..@meters.size { @meters[i].latest == (old @meters)[i].latest }
 
   // Each lot aboard pays for each minute, at the temperature of the room that it's in.
   claim if succeeds {
@@ -153,6 +154,22 @@ pub fn Factory.record_temperature(edit self, room: Str, temperature: Celsius?) {
   claim succeeds == @has_room(room)
   claim if fails { identical(self, old self) }
   claim every name: Text { @spent(name) == (old self).spent(name) }
+
+  // The reading goes to the room that's named, and to no other.
+  claim if succeeds {
+    any i in 0..@meters.size {
+      @policy.rooms[i].name == room
+        and @meters[i].has_recorded(
+          @policy,
+          Reading { taken_at: @now, temperature },
+          (old @meters)[i],
+        )
+    }
+  }
+
+  claim every i in 0..@meters.size {
+    @policy.rooms[i].name == room or @meters[i] == (old @meters)[i]
+  }
 
   position = @find_room(room)
   @meters[position].record(@policy, Reading { taken_at: @now, temperature })

@@ -54,9 +54,20 @@ pub fn Meter.temperature(self, policy: Policy, now: Minute) -> Celsius? {
   if now - reading.taken_at < policy.reading_lasts_minutes { reading.temperature } else { none }
 }
 
+// The reading now stands, unless one from the same minute already did and costs at least as much.
+pub spec fn Meter.has_recorded(self, policy: Policy, reading: Reading, before: Meter) -> Bool {
+  latest = @latest else return false
+  earlier = before.latest else return latest == reading
+  if earlier.taken_at != reading.taken_at { return latest == reading }
+  (latest == reading or latest == earlier)
+    and policy.rate_at(latest.temperature) >= policy.rate_at(reading.temperature)
+    and policy.rate_at(latest.temperature) >= policy.rate_at(earlier.temperature)
+}
+
 // Of two readings in one minute, the costlier one stands, and a missing one wins a tie.
 pub fn Meter.record(edit self, policy: Policy, reading: Reading) {
   claim @total == old @total
+  claim @has_recorded(policy, reading, before: old self)
 
   if @latest is some(earlier) and earlier.taken_at == reading.taken_at {
     if earlier.temperature is none { return }
