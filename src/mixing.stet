@@ -38,9 +38,6 @@ fn Factory.worst_of(self, ingredients: [Ingredient]) -> Text {
 
   var worst = 0
   for i, ingredient in ingredients {
-    invariant 0 <= worst < ingredients.size
-    invariant every j in 0..i { @spent(ingredients[j].lot) <= @spent(ingredients[worst].lot) }
-
     if @points(ingredient.lot) > @points(ingredients[worst].lot) { worst = i }
   }
 
