@@ -70,6 +70,9 @@ spec fn Lot.is_fully_counted(self, meters: [Meter], now: Int) -> Bool {
 }
 
 pub fn Factory.new(take policy: Policy, now: Minute) -> Factory {
+  claim result.policy == old policy and result.now == now and result.lots.is_empty()
+  claim every meter in result.meters { meter.latest is none }
+
   Factory { meters: policy.rooms.map(_ => Meter {}), policy, now, lots: Map() }
 }
 
@@ -128,6 +131,17 @@ pub spec fn Factory.is_in(self, name: Str, room: Str) -> Bool {
     and found.name == room
 }
 
+// No time has passed since `before`, and no room's readings or totals have changed.
+pub spec fn Factory.keeps_time_and_meters(self, before: Factory) -> Bool {
+  @now == before.now and @meters == before.meters
+}
+
+// Every other lot is just as it was, so it's in the same room and its clock hasn't been touched.
+pub spec fn Factory.changes_only(self, name: Str, before: Factory) -> Bool {
+  @keeps_time_and_meters(before)
+    and every other: Text { other == name or @lots.get(other) == before.lots.get(other) }
+}
+
 // Lets time pass until `to`.
 pub fn Factory.advance(edit self, to: Minute) {
   claim fails == (to < old @now)
@@ -154,6 +168,7 @@ pub fn Factory.record_temperature(edit self, room: Str, temperature: Celsius?) {
   claim succeeds == @has_room(room)
   claim if fails { identical(self, old self) }
   claim every name: Text { @spent(name) == (old self).spent(name) }
+  claim @now == old @now and identical(@lots, old @lots)
 
   // The reading goes to the room that's named, and to no other.
   claim if succeeds {
@@ -183,7 +198,12 @@ pub fn Factory.haul(edit self, name: Str, room: Str) {
     @spent(name) == 0 and @lots[name].origin.hauled_at == @now and @is_in(name, room)
   }
 
+  claim if succeeds {
+    @lots[name].kind == :haul and @lots[name].origin.haul == name
+  }
+
   claim every other: Text { other == name or @spent(other) == (old self).spent(other) }
+  claim @changes_only(name, before: old self)
 
   if @lots.has(name) { fail Refusal.name_is_taken(name) }
   place = @entering(@find_room(room))
@@ -195,6 +215,7 @@ pub fn Factory.move(edit self, name: Str, room: Str) {
   claim succeeds == (@has_room(room) and (old self).is_aboard(name))
   claim if fails { identical(self, old self) } else { @is_in(name, room) }
   claim every any_name: Text { @spent(any_name) == (old self).spent(any_name) }
+  claim @changes_only(name, before: old self)
 
   (lot, _) = @find_aboard(name)
   place = @entering(@find_room(room))
@@ -206,6 +227,7 @@ pub fn Factory.finish(edit self, name: Str) {
   claim succeeds == (old self).is_aboard(name)
   claim if fails { identical(self, old self) } else { @lots[name].place == :finished(@now) }
   claim every any_name: Text { @spent(any_name) == (old self).spent(any_name) }
+  claim @changes_only(name, before: old self)
 
   (lot, _) = @find_aboard(name)
   @lots[name] = Lot { ..lot, carried: @exposure_of(lot), place: :finished(@now) }
