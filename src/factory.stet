@@ -59,6 +59,14 @@ pub type Factory {
     @policy == old @policy
       and every name, _ in old @lots { @lots.has(name) and @spent(name) >= (old self).spent(name) }
   }
+  // A lot never changes its kind, and a finished one never changes at all.
+  claim every pub method {
+    every name, lot in old @lots {
+      @lots.get(name) is some(kept)
+        and kept.kind == lot.kind
+        and (lot.place is :aboard(_) or kept == lot)
+    }
+  }
 
 spec fn Lot.is_fully_counted(self, meters: [Meter], now: Int) -> Bool {
   match @place {
@@ -142,6 +150,14 @@ pub spec fn Factory.changes_only(self, name: Str, before: Factory) -> Bool {
     and every other: Text { other == name or @lots.get(other) == before.lots.get(other) }
 }
 
+// The lot has the exposure that `source` had, and is counted from the same haul.
+pub spec fn Factory.has_record_of(self, name: Str, source: Str, before: Factory) -> Bool {
+  @lots.get(name) is some(lot)
+    and before.lots.get(source) is some(earlier)
+    and lot.origin == earlier.origin
+    and @spent(name) == before.spent(source)
+}
+
 // Lets time pass until `to`.
 pub fn Factory.advance(edit self, to: Minute) {
   claim fails == (to < old @now)
@@ -214,6 +230,7 @@ pub fn Factory.haul(edit self, name: Str, room: Str) {
 pub fn Factory.move(edit self, name: Str, room: Str) {
   claim succeeds == (@has_room(room) and (old self).is_aboard(name))
   claim if fails { identical(self, old self) } else { @is_in(name, room) }
+  claim if succeeds { @has_record_of(name, source: name, before: old self) }
   claim every any_name: Text { @spent(any_name) == (old self).spent(any_name) }
   claim @changes_only(name, before: old self)
 
@@ -226,6 +243,7 @@ pub fn Factory.move(edit self, name: Str, room: Str) {
 pub fn Factory.finish(edit self, name: Str) {
   claim succeeds == (old self).is_aboard(name)
   claim if fails { identical(self, old self) } else { @lots[name].place == :finished(@now) }
+  claim if succeeds { @has_record_of(name, source: name, before: old self) }
   claim every any_name: Text { @spent(any_name) == (old self).spent(any_name) }
   claim @changes_only(name, before: old self)
 

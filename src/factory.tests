@@ -89,6 +89,22 @@ test "a pallet takes its worst block, and passes that on when it's unpacked" {
   expect ship.lots["K3"].origin.haul == "newer"
 }
 
+test "a tie goes to the first ingredient, or to the lot that's added to" {
+  var ship = sample_factory()
+  ship.haul("older", "bin")
+  ship.advance(5)
+  ship.haul("newer", "deck")
+  ship.advance(10)
+  expect ship.points("older") == ship.points("newer")
+
+  (first, second) = each(("older", "newer"), ("newer", "older"))
+  ship.repack("B1", :batch, "bin", [part_of(first), part_of(second)])
+  ship.add(second, [all_of(first)])
+  expect ship.lots["B1"].origin.haul == first
+  expect ship.lots[second].origin.haul == second
+  expect ship.lots[first].place == :finished(10)
+}
+
 test "a mix that can't have happened is refused, and uses nothing up" {
   var ship = two_hauls()
   older = all_of("older")

@@ -30,14 +30,28 @@ fn Factory.check_ingredients(self, ingredients: [Ingredient]) {
   }
 }
 
+// No ingredient has spent more than the one at `position`, and none before it has spent as much.
+pub spec fn Factory.is_first_worst(self, ingredients: [Ingredient], position: Int) -> Bool {
+  worst = ingredients.get(position) else return false
+  every i in 0..ingredients.size {
+    spent = @spent(ingredients[i].lot)
+    if i < position { spent < @spent(worst.lot) } else { spent <= @spent(worst.lot) }
+  }
+}
+
 // The name of the ingredient that has spent the most. A tie goes to the first.
 fn Factory.worst_of(self, ingredients: [Ingredient]) -> Text {
   proved require @can_mix(ingredients)
   claim any ingredient in ingredients { ingredient.lot == result }
   claim every ingredient in ingredients { @spent(ingredient.lot) <= @spent(result) }
+  claim any i in 0..ingredients.size {
+    ingredients[i].lot == result and @is_first_worst(ingredients, i)
+  }
 
   var worst = 0
   for i, ingredient in ingredients {
+    invariant every j in 0..worst { @spent(ingredients[j].lot) < @spent(ingredients[worst].lot) }
+
     if @points(ingredient.lot) > @points(ingredients[worst].lot) { worst = i }
   }
 
@@ -66,7 +80,7 @@ fn Factory.use_up(edit self, ingredients: [Ingredient]) {
 
   claim every name: Text {
     if uses_up(ingredients, name) {
-      not @is_aboard(name)
+      @has_just_finished(name, before: old self)
     } else {
       @lots.get(name) == (old @lots).get(name)
     }
@@ -80,7 +94,7 @@ fn Factory.use_up(edit self, ingredients: [Ingredient]) {
 
     invariant every name: Text {
       if uses_up(ingredients[..i], name) {
-        not @is_aboard(name)
+        @has_just_finished(name, before: old self)
       } else {
         @lots.get(name) == (old @lots).get(name)
       }
@@ -92,6 +106,20 @@ fn Factory.use_up(edit self, ingredients: [Ingredient]) {
 
 pub spec fn uses_up(ingredients: [Ingredient], name: Str) -> Bool {
   any ingredient in ingredients { ingredient.is_used_up and ingredient.lot == name }
+}
+
+// The lot's clock stopped in the present minute, and its record is otherwise as it was.
+pub spec fn Factory.has_just_finished(self, name: Str, before: Factory) -> Bool {
+  @lots.get(name) is some(lot)
+    and lot.place == :finished(@now)
+    and lot.kind == before.lots.get(name)?.kind
+    and @has_record_of(name, source: name, before: before)
+}
+
+pub spec fn Factory.has_used_up(self, ingredients: [Ingredient], before: Factory) -> Bool {
+  every each in ingredients {
+    if each.is_used_up { @has_just_finished(each.lot, before) }
+  }
 }
 
 // Makes a new batch, block or pallet out of other lots.
@@ -118,12 +146,24 @@ pub fn Factory.repack(
     }
   }
 
+  // If several are equally bad, it's counted from the first one's haul.
+  claim if succeeds {
+    any i in 0..ingredients.size {
+      (old self).is_first_worst(ingredients, i)
+        and @has_record_of(name, source: ingredients[i].lot, before: old self)
+    }
+  }
+
+  claim if succeeds { @lots[name].kind == product }
   claim every other: Text { other == name or @spent(other) == (old self).spent(other) }
 
   // Fish that's left over stays where it was, with its clock running.
   claim every other: Text {
     other == name or uses_up(ingredients, other) or @lots.get(other) == (old @lots).get(other)
   }
+
+  claim if succeeds { @has_used_up(ingredients, before: old self) }
+  claim @keeps_time_and_meters(before: old self)
 
   if @lots.has(name) { fail Refusal.name_is_taken(name) }
   position = @find_room(room)
@@ -149,12 +189,28 @@ pub fn Factory.add(edit self, name: Str, ingredients: [Ingredient]) {
 
   claim @spent(name) == (old self).spent(name)
     or any each in ingredients { @spent(name) == (old self).spent(each.lot) }
+
+  // It keeps its own haul, unless worse fish was added. Then it takes the first worst one's.
+  claim if succeeds {
+    if every each in ingredients { (old self).spent(each.lot) <= (old self).spent(name) } {
+      @has_record_of(name, source: name, before: old self)
+    } else {
+      any i in 0..ingredients.size {
+        (old self).is_first_worst(ingredients, i)
+          and @has_record_of(name, source: ingredients[i].lot, before: old self)
+      }
+    }
+  }
+
   claim every other: Text { other == name or @spent(other) == (old self).spent(other) }
 
   // Fish that's left over stays where it was, with its clock running.
   claim every other: Text {
     other == name or uses_up(ingredients, other) or @lots.get(other) == (old @lots).get(other)
   }
+
+  claim if succeeds { @has_used_up(ingredients, before: old self) }
+  claim @keeps_time_and_meters(before: old self)
 
   (lot, stay) = @find_aboard(name)
   @check_ingredients(ingredients)
