@@ -96,7 +96,9 @@ pub fn Factory.exposure(self, name: Str) -> Exposure? {
   claim (result is not none) == @lots.has(name)
   claim if result is some(exposure) and @lots.get(name) is some(lot) {
     end = if lot.place is :finished(at) { at } else { @now }
-    exposure.points.units == @spent(name) and exposure.counted() == end - lot.origin.hauled_at
+    exposure.points.units == @spent(name)
+      and exposure.missing_minutes == @missing(name)
+      and exposure.counted() == end - lot.origin.hauled_at
   }
 
   @exposure_of(try @lots.get(name))
@@ -108,6 +110,14 @@ pub spec fn Factory.spent(self, name: Str) -> Int {
   :aboard(stay) = lot.place else return lot.carried.points.units
   meter = @meters.get(stay.room) else return 0
   lot.carried.points.units + meter.total.points.units - stay.meter_on_entry.points.units
+}
+
+// How many of a lot's minutes had no temperature, or 0 if there's no such lot.
+pub spec fn Factory.missing(self, name: Str) -> Int {
+  lot = @lots.get(name) else return 0
+  :aboard(stay) = lot.place else return lot.carried.missing_minutes
+  meter = @meters.get(stay.room) else return 0
+  lot.carried.missing_minutes + meter.total.missing_minutes - stay.meter_on_entry.missing_minutes
 }
 
 fn Factory.find_room(self, name: Str) -> Size {
@@ -156,6 +166,7 @@ pub spec fn Factory.has_record_of(self, name: Str, source: Str, before: Factory)
     and before.lots.get(source) is some(earlier)
     and lot.origin == earlier.origin
     and @spent(name) == before.spent(source)
+    and @missing(name) == before.missing(source)
 }
 
 // Lets time pass until `to`.
@@ -169,7 +180,9 @@ pub fn Factory.advance(edit self, to: Minute) {
     every name, lot in @lots {
       if lot.place is :aboard(stay) {
         @spent(name)
-          == (old self).spent(name) + (old @meters)[stay.room].cost(@policy, old @now, to)
+            == (old self).spent(name) + (old @meters)[stay.room].cost(@policy, old @now, to)
+          and @missing(name)
+            == (old self).missing(name) + (old @meters)[stay.room].missing(@policy, old @now, to)
       }
     }
   }
@@ -211,7 +224,10 @@ pub fn Factory.haul(edit self, name: Str, room: Str) {
   claim succeeds == (@has_room(room) and not (old @lots).has(name))
   claim if fails { identical(self, old self) }
   claim if succeeds {
-    @spent(name) == 0 and @lots[name].origin.hauled_at == @now and @is_in(name, room)
+    @spent(name) == 0
+      and @missing(name) == 0
+      and @lots[name].origin.hauled_at == @now
+      and @is_in(name, room)
   }
 
   claim if succeeds {

@@ -55,6 +55,7 @@ pub fn Meter.temperature(self, policy: Policy, now: Minute) -> Celsius? {
 }
 
 // The reading now stands, unless one from the same minute already did and costs at least as much.
+// If either of the two is missing, so is the minute's temperature.
 pub spec fn Meter.has_recorded(self, policy: Policy, reading: Reading, before: Meter) -> Bool {
   latest = @latest else return false
   earlier = before.latest else return latest == reading
@@ -62,6 +63,7 @@ pub spec fn Meter.has_recorded(self, policy: Policy, reading: Reading, before: M
   (latest == reading or latest == earlier)
     and policy.rate_at(latest.temperature) >= policy.rate_at(reading.temperature)
     and policy.rate_at(latest.temperature) >= policy.rate_at(earlier.temperature)
+    and (latest.temperature is none) == (reading.temperature is none or earlier.temperature is none)
 }
 
 // Of two readings in one minute, the costlier one stands, and a missing one wins a tie.
