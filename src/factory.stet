@@ -67,6 +67,8 @@ pub type Factory {
         and (lot.place is :aboard(_) or kept == lot)
     }
   }
+  // The lots stay in the order that they were made.
+  claim every pub method { (old @lots).keys().is_prefix_of(@lots.keys()) }
 
 spec fn Lot.is_fully_counted(self, meters: [Meter], now: Int) -> Bool {
   match @place {
@@ -259,6 +261,7 @@ pub fn Factory.move(edit self, name: Str, room: Str) {
 pub fn Factory.finish(edit self, name: Str) {
   claim succeeds == (old self).is_aboard(name)
   claim if fails { identical(self, old self) } else { @lots[name].place == :finished(@now) }
+  claim @lots.keys() == (old @lots).keys()
   claim if succeeds { @has_record_of(name, source: name, before: old self) }
   claim every any_name: Text { @spent(any_name) == (old self).spent(any_name) }
   claim @changes_only(name, before: old self)

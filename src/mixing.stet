@@ -74,6 +74,7 @@ fn Factory.use_up(edit self, ingredients: [Ingredient]) {
   proved require @can_mix(ingredients)
   claim succeeds
   claim identical(self, Factory { ..old self, lots: @lots })
+  claim @lots.keys() == (old @lots).keys()
   claim every name: Text {
     @lots.has(name) == (old @lots).has(name) and @spent(name) == (old self).spent(name)
   }
@@ -88,6 +89,7 @@ fn Factory.use_up(edit self, ingredients: [Ingredient]) {
 
   for i, ingredient in ingredients {
     invariant identical(self, Factory { ..old self, lots: @lots })
+    invariant @lots.keys() == (old @lots).keys()
     invariant every name: Text {
       @lots.has(name) == (old @lots).has(name) and @spent(name) == (old self).spent(name)
     }

@@ -52,10 +52,16 @@ pub fn standing(ship: Factory, name: Str) -> Standing {
 pub spec fn is_accurate(ship: Factory, shown: Standing) -> Bool {
   lot = ship.lots.get(shown.lot) else return false
   spent = shown.exposure.points
+  end = if lot.place is :finished(at) { at } else { ship.now }
   spent.units == ship.spent(shown.lot)
+    and shown.kind == lot.kind
+    and shown.origin == lot.origin
+    and shown.exposure.counted() == end - lot.origin.hauled_at
+    and shown.exposure.missing_minutes == ship.missing(shown.lot)
     and shown.grade == ship.policy.grade(spent)
     and match lot.place {
-      :finished(_) => shown.room is none and shown.minutes_to_drop is none
+      :finished(_) =>
+        shown.room is none and shown.temperature is none and shown.minutes_to_drop is none
       :aboard(stay) => shown.room == ship.policy.rooms[stay.room]
         and shown.temperature == ship.meters[stay.room].temperature_in(ship.policy, ship.now)
         and shown.minutes_to_drop
@@ -68,6 +74,12 @@ pub type Stage = waiting | stored | finished
 
 pub fn stage_of(ship: Factory, name: Str) -> Stage {
   require ship.lots.has(name)
+  claim (result == :finished) == not ship.is_aboard(name)
+
+  // Only a freezer or the hold takes fish that's aboard off the waiting list.
+  claim (result == :stored) == any room in ship.policy.rooms {
+    ship.is_in(name, room.name) and room.zone is :freezer | :hold
+  }
 
   :aboard(stay) = ship.lots[name].place else return :finished
   match ship.policy.rooms[stay.room].zone {
@@ -98,8 +110,25 @@ pub fn first_to_drop(ship: Factory, stage: Stage) -> List<Standing> {
     }
   }
 
+  // No lot is listed twice, and a tie is in the order of the factory's lots.
+  claim every j in 0..result.size {
+    every i in 0..j { result[i].lot != result[j].lot }
+  }
+
+  claim every j in 0..result.size {
+    every i in 0..j {
+      if result[i].minutes_to_drop == result[j].minutes_to_drop {
+        appears_before(ship.lots.keys(), result[i].lot, result[j].lot)
+      }
+    }
+  }
+
   var standings = List<Standing>()
   for name, _ in ship.lots {
+    // No name is listed before its turn, so none is listed twice.
+    invariant every shown in standings { not _rest.has(shown.lot) }
+    invariant standings.all_distinct(shown => shown.lot)
+
     if stage_of(ship, name) == stage { standings.push(standing(ship, name)) }
   }
 

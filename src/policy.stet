@@ -45,7 +45,13 @@ pub data Policy {
 
 pub Policy is Json
 
-fn are_distinct(names: [Text]) -> Bool { Set.of(names).size == names.size }
+fn are_distinct(names: [Text]) -> Bool {
+  claim result == every j in 0..names.size {
+    every i in 0..j { names[i] != names[j] }
+  }
+
+  Set.of(names).size == names.size
+}
 
 // Unknown fields are refused, so that a misspelled one isn't silently ignored.
 pub fn Policy.parse(text: Str) -> Policy { json.decode_strict<Policy>(text) }
