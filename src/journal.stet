@@ -1,7 +1,9 @@
 // Replays a trip's events, which may come from several logs and in any order.
+part history
+
 import time { Timestamp }
 import ./factory { Factory, Ingredient, Product, Refusal }
-import ./meter { Minute }
+import ./meter { Minute, Reading }
 import ./policy { Celsius, Policy }
 
 pub type Event =
@@ -16,9 +18,61 @@ pub data Entry { line: Size, time: Timestamp, event: Event }
 pub data Refused { entry: Entry, reason: Refusal }
 
 // The minute that a time falls in.
-pub fn minute_of(time: Timestamp) -> Minute { time.moment().seconds().floor_div(60) }
+pub fn minute_of(time: Timestamp) -> Minute {
+  claim result * 60 <= time.to_parts().0 < (result + 1) * 60
+
+  time.moment().seconds().floor_div(60)
+}
+
+pub spec fn can_happen(ship: Factory, event: Event) -> Bool {
+  match event {
+    :reading(room, _) => ship.has_room(room)
+    :haul(lot, room) => ship.has_room(room) and not ship.lots.has(lot)
+    :move(lot, room) => ship.has_room(room) and ship.is_aboard(lot)
+    :repack(lot, _, room, ingredients) =>
+      ship.has_room(room) and not ship.lots.has(lot) and ship.can_mix(ingredients)
+    :add(lot, ingredients) =>
+      ship.is_aboard(lot) and ship.can_mix(ingredients) and ingredients.all(each => each.lot != lot)
+    :finish(lot) => ship.is_aboard(lot)
+  }
+}
+
+// The mark that an event leaves. The factory's own methods claim the details.
+pub spec fn has_happened(ship: Factory, event: Event, before: Factory) -> Bool {
+  match event {
+    :reading(room, temperature) => any i in 0..ship.meters.size {
+      ship.policy.rooms[i].name == room
+        and before.meters.get(i) is some(earlier)
+        and ship.meters[i].has_recorded(
+          ship.policy,
+          Reading { taken_at: ship.now, temperature },
+          earlier,
+        )
+    }
+    :haul(lot, room) | :move(lot, room) => ship.is_in(lot, room)
+    :repack(lot, _, room, ingredients) =>
+      ship.is_in(lot, room) and has_taken_in(ship, lot, ingredients, before)
+    :add(lot, ingredients) => has_taken_in(ship, lot, ingredients, before)
+    :finish(lot) => ship.has_just_finished(lot, before)
+  }
+}
+
+pub spec fn has_taken_in(
+  ship: Factory,
+  lot: Str,
+  ingredients: [Ingredient],
+  before: Factory,
+) -> Bool {
+  ship.has_used_up(ingredients, before)
+    and every each in ingredients { ship.spent(lot) >= before.spent(each.lot) }
+}
 
 pub fn apply(edit ship: Factory, event: Event) {
+  claim ship.now == old ship.now and ship.policy == old ship.policy
+  claim if fails { identical(ship, old ship) }
+  claim succeeds == can_happen(old ship, event)
+  claim if succeeds { has_happened(ship, event, before: old ship) }
+
   match event {
     :reading(room, temperature) => ship.record_temperature(room, temperature)
     :haul(lot, room) => ship.haul(lot, room)
@@ -29,17 +83,42 @@ pub fn apply(edit ship: Factory, event: Event) {
   }
 }
 
-// The factory as it stood at `until`. Entries with the same time apply in the order they're given.
+// Entries with the same time stay in the order they're given.
+pub fn in_time_order(take entries: List<Entry>) -> List<Entry> {
+  claim result.sorted((a, b) => a.time < b.time)
+  claim keeps_ties(result, old entries, (a, b) => a.time < b.time)
+
+  entries.sort_by(entry => entry.time)
+  entries
+}
+
+// The factory as it stood at `until`.
 pub fn replay(policy: Policy, take entries: List<Entry>, until: Timestamp) -> Factory {
   claim if succeeds { result.now == minute_of(until) }
 
-  entries.retain(entry => entry.time <= until)
-  entries.sort_by(entry => entry.time)
+  // It's what a running factory would be, if it had been told of each entry once, at its time.
+  claim if succeeds {
+    identical(state_at(policy, due(in_time_order(old entries), until), until), some(result))
+  }
 
-  var ship = Factory.new(policy, minute_of(entries.first()?.time else until))
-  for entry in entries {
+  claim if fails {
+    state_at(policy, due(in_time_order(old entries), until), until) is none
+  }
+
+  // Sorting comes first, so that reports for different times are cut from the same list.
+  var log = in_time_order(entries)
+  log.retain(entry => entry.time <= until)
+
+  var ship = Factory.new(policy, minute_of(log.first()?.time else until))
+  spec start = ship
+  for i, entry in log {
+    invariant identical(state_after(start, log[..i]), some(ship))
+
     ship.advance(minute_of(entry.time)) catch _ { panic("the entries are sorted") }
-    apply(edit ship, entry.event) catch reason { fail Refused { entry, reason } }
+    apply(edit ship, entry.event) catch reason {
+      proof a_refusal_is_final(start, log, i + 1)
+      fail Refused { entry, reason }
+    }
   }
 
   ship.advance(minute_of(until)) catch _ { panic("later entries were left out") }
