@@ -4,6 +4,7 @@ part history
 import time { Timestamp }
 import ./factory { Factory, Ingredient, Product, Refusal }
 import ./meter { Minute, Reading }
+import ./outlook { Standing }
 import ./policy { Celsius, Policy }
 
 pub type Event =
@@ -94,7 +95,7 @@ pub fn in_time_order(take entries: List<Entry>) -> List<Entry> {
 
 // The factory as it stood at `until`.
 pub fn replay(policy: Policy, take entries: List<Entry>, until: Timestamp) -> Factory {
-  claim if succeeds { result.now == minute_of(until) }
+  claim if succeeds { result.now == minute_of(until) and result.policy == policy }
 
   // It's what a running factory would be, if it had been told of each entry once, at its time.
   claim if succeeds {
