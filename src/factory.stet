@@ -54,6 +54,8 @@ pub type Factory {
   claim @meters.size == @policy.rooms.size
   // Every minute since hauling is counted exactly once.
   claim every _, lot in @lots { lot.is_fully_counted(@meters, @now) }
+  // Whatever its path, a lot has paid for its missing minutes, and for no more than it has counted.
+  claim every _, lot in @lots { lot.is_fairly_charged(@meters, @policy) }
   // No lot is forgotten, and its exposure never goes down.
   claim every pub method {
     @policy == old @policy
@@ -79,6 +81,14 @@ spec fn Lot.is_fully_counted(self, meters: [Meter], now: Int) -> Bool {
   }
 }
 
+spec fn Lot.is_fairly_charged(self, meters: [Meter], policy: Policy) -> Bool {
+  @carried.is_fair(policy)
+    and if @place is :aboard(stay) {
+      meters.get(stay.room) is some(meter)
+        and meter.total.is_fair_since(stay.meter_on_entry, policy)
+    }
+}
+
 pub fn Factory.new(take policy: Policy, now: Minute) -> Factory {
   claim result.policy == old policy and result.now == now and result.lots.is_empty()
   claim every meter in result.meters { meter.latest is none }
@@ -87,6 +97,8 @@ pub fn Factory.new(take policy: Policy, now: Minute) -> Factory {
 }
 
 fn Factory.exposure_of(self, lot: Lot) -> Exposure {
+  claim if lot.is_fairly_charged(@meters, @policy) { result.is_fair(@policy) }
+
   match lot.place {
     :finished(_) => lot.carried
     :aboard(stay) => lot.carried.plus(@meters[stay.room].total.minus(stay.meter_on_entry))
@@ -102,6 +114,8 @@ pub fn Factory.exposure(self, name: Str) -> Exposure? {
       and exposure.missing_minutes == @missing(name)
       and exposure.counted() == end - lot.origin.hauled_at
   }
+
+  claim if result is some(exposure) { exposure.is_fair(@policy) }
 
   @exposure_of(try @lots.get(name))
 }

@@ -11,6 +11,18 @@ pub data Exposure { points: Points = 0, measured_minutes: Int = 0, missing_minut
 
 pub spec fn Exposure.counted(self) -> Int { @measured_minutes + @missing_minutes }
 
+// Since `earlier`, each missing minute was paid for at the cautious rate, and none cost more.
+pub spec fn Exposure.is_fair_since(self, earlier: Exposure, policy: Policy) -> Bool {
+  measured = @measured_minutes - earlier.measured_minutes
+  missing = @missing_minutes - earlier.missing_minutes
+  rate = policy.cautious_rate.units
+  measured >= 0
+    and missing >= 0
+    and rate * missing <= @points.units - earlier.points.units <= rate * missing + rate * measured
+}
+
+pub spec fn Exposure.is_fair(self, policy: Policy) -> Bool { @is_fair_since(Exposure {}, policy) }
+
 pub fn Exposure.plus(self, other: Exposure) -> Exposure {
   Exposure {
     points: @points + other.points,
@@ -89,6 +101,7 @@ pub fn Meter.run(edit self, policy: Policy, from: Minute, to: Minute) {
 
   // Time never refunds anything.
   claim @total.points >= old @total.points
+  claim @total.is_fair_since(old @total, policy)
 
   var measured = 0, rate: Rate = 0
   if @latest is some(reading) and reading.temperature is some(celsius) {
