@@ -56,6 +56,8 @@ pub type Factory {
   claim every _, lot in @lots { lot.is_fully_counted(@meters, @now) }
   // Whatever its path, a lot has paid for its missing minutes, and for no more than it has counted.
   claim every _, lot in @lots { lot.is_fairly_charged(@meters, @policy) }
+  // A meter has run for no longer than the calendar has, so no sum overflows.
+  claim every meter in @meters { meter.is_possible_at(@now, @policy) }
   // No lot is forgotten, and its exposure never goes down.
   claim every pub method {
     @policy == old @policy
@@ -85,6 +87,7 @@ spec fn Lot.is_fairly_charged(self, meters: [Meter], policy: Policy) -> Bool {
   @carried.is_fair(policy)
     and if @place is :aboard(stay) {
       meters.get(stay.room) is some(meter)
+        and stay.meter_on_entry.is_fair(policy)
         and meter.total.is_fair_since(stay.meter_on_entry, policy)
     }
 }

@@ -95,6 +95,7 @@ pub fn in_time_order(take entries: List<Entry>) -> List<Entry> {
 
 // The factory as it stood at `until`.
 pub fn replay(policy: Policy, take entries: List<Entry>, until: Timestamp) -> Factory {
+  claim never panics
   claim if succeeds { result.now == minute_of(until) and result.policy == policy }
 
   // It's what a running factory would be, if it had been told of each entry once, at its time.
@@ -112,8 +113,11 @@ pub fn replay(policy: Policy, take entries: List<Entry>, until: Timestamp) -> Fa
 
   var ship = Factory.new(policy, minute_of(log.first()?.time else until))
   spec start = ship
+  prove log.sorted((a, b) => a.time < b.time)
+  prove every entry in log { entry.time <= until }
   for i, entry in log {
     invariant identical(state_after(start, log[..i]), some(ship))
+    invariant ship.now <= minute_of(log.get(i)?.time else until)
 
     ship.advance(minute_of(entry.time)) catch _ { panic("the entries are sorted") }
     apply(edit ship, entry.event) catch reason {

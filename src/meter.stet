@@ -3,8 +3,11 @@
 // costs the same however many lots are aboard.
 import ./policy { Celsius, Points, Policy, Rate }
 
+const first_minute = -1_036_120_320
+const last_minute = 4_223_371_679
+
 // Minutes since the start of 1970 in UTC, for the years 0 to 9999.
-pub type Minute = Int where -1_036_120_320 <= it <= 4_223_371_679
+pub type Minute = Int where first_minute <= it <= last_minute
 
 // Each minute is in one of the two counts, depending on whether its temperature was known.
 pub data Exposure { points: Points = 0, measured_minutes: Int = 0, missing_minutes: Int = 0 }
@@ -43,6 +46,12 @@ pub fn Exposure.minus(self, other: Exposure) -> Exposure {
 pub data Reading { taken_at: Minute, temperature: Celsius? }
 
 pub data Meter { total: Exposure = Exposure {}, latest: Reading? = none }
+
+pub spec fn Meter.is_possible_at(self, now: Minute, policy: Policy) -> Bool {
+  @total.is_fair(policy)
+    and @total.counted() <= now - first_minute
+    and if @latest is some(reading) { reading.taken_at <= now }
+}
 
 // The temperature that a minute is charged by, if no further reading comes.
 pub spec fn Meter.temperature_in(self, policy: Policy, minute: Int) -> Celsius? {

@@ -91,6 +91,7 @@ pub fn stage_of(ship: Factory, name: Str) -> Stage {
 // The lots at a stage, with the first to drop a grade at the front. Lots that won't drop come last,
 // and ties stay in the order that the lots were made.
 pub fn first_to_drop(ship: Factory, stage: Stage) -> List<Standing> {
+  claim never panics
   claim every shown in result {
     is_accurate(ship, shown) and stage_of(ship, shown.lot) == stage
   }

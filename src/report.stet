@@ -60,6 +60,8 @@ fn row(standing: Standing) -> List<Text> {
 }
 
 pub fn render(ship: Factory, shows_finished: Bool = false) -> Text {
+  claim never panics
+
   var text = "Grades at {time.Timestamp.of(Moment.from_seconds(ship.now * 60))}\n"
   for stage in Stage.all {
     if stage == :finished and not shows_finished { continue }
