@@ -1,5 +1,6 @@
 // These tests run the real main on a simulated machine.
 import server/scenarios { CommandResult, run_command, write_file }
+import ./trips { Trip, any_trip }
 
 const demo_policy: Str = embed "../demo/policy.json"
 const demo_handling: Str = embed "../demo/handling.csv"
@@ -91,4 +92,31 @@ test "a damaged file never causes a panic" (which: u8, position: u16, new_byte: 
   if new_byte is some(byte) { bytes[index] = byte } else { bytes.truncate(index) }
   text = bytes.utf8_lossy()
   _ = report_from(texts) catch _ { return }
+}
+
+fn with_trip(trip: Trip, scene: fn()) {
+  with_demo(() => {
+    write_file("policy.json", trip.policy)
+    write_file("handling.csv", trip.handling)
+    write_file("temperatures.csv", trip.temperatures)
+    scene()
+  })
+}
+
+fn without_padding(text: Str) -> Text {
+  text.split('\n').map(line => line.words().list().join(" ")).join("\n")
+}
+
+test "any policy and trip give the model's reports" (seed: u32) with scenarios {
+  trip = any_trip(seed, rows: 50)
+  with_trip(trip, () => {
+    for checkpoint in trip.checkpoints {
+      ran = run_command("{files} --all --at {checkpoint.time}")
+      rows = checkpoint.rows_left_out.with_noun("row", "rows")
+      note = "gradeclock: left out {rows} dated after {trips.timestamp(checkpoint.ms)}\n"
+      expect ran.stderr == if checkpoint.rows_left_out > 0 { note } else { "" }
+      expect without_padding(ran.stdout) == checkpoint.report
+      expect ran.exit_code == 0
+    }
+  })
 }

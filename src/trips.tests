@@ -1,0 +1,292 @@
+// Makes up a policy and a trip, writes the foreman's files for them, and works out what the report
+// should say by charging each lot a minute at a time. It uses none of the library.
+// Points and degrees are in ten-thousandths, and times are in milliseconds since 1970.
+import random { Rng }
+import time { Timestamp }
+
+const one = 10_000
+const minute_ms = 60_000
+
+fn pick<T: Copy>(edit rng: Rng, choices: [T]) -> T { choices[rng.below(choices.size)] }
+
+fn figure(units: Int) -> Text {
+  var digits = "{units.abs() / one}.{(units.abs() % one).zero_pad(4)}"
+  while digits.ends_with("0") { _ = digits.pop() }
+  "{if units < 0 { "-" } else { "" }}{digits.trim_suffix(".")}"
+}
+
+fn duration(minutes: Int) -> Text {
+  (days, hours, rest) = (minutes / 1440, minutes % 1440 / 60, minutes % 60)
+  if days > 0 { return "{days}d{hours.zero_pad(2)}h{rest.zero_pad(2)}m" }
+  if hours > 0 { "{hours}h{rest.zero_pad(2)}m" } else { "{rest}m" }
+}
+
+pub fn timestamp(ms: Int) -> Timestamp { Timestamp.of(Moment.from_ms(ms)) }
+
+fn in_any_zone(edit rng: Rng, ms: Int) -> Text {
+  timestamp(ms).format_with_offset(pick(edit rng, [0, 60, 120, -210, 765]))
+}
+
+data Band { up_to: Int, rate: Int }
+
+// Grades and rooms are named after their positions, as in G0 and R0.
+data Rules { bands: List<Band>, cautious: Int, lifetime: Int, limits: List<Int>, zones: List<Text> }
+
+// Most figures are round, so that lots often tie, and often land right on a limit.
+fn any_rules(edit rng: Rng) -> Rules {
+  var bands = List<Band>(), up_to = -40 * one
+  for _ in 0..=rng.below(4) {
+    up_to += pick(edit rng, [1, 15 * one, 25 * one])
+    bands.push(Band { up_to, rate: pick(edit rng, [0, 1, 3_333, one, one, 2 * one]) })
+  }
+
+  var limits = List<Int>(), limit = pick(edit rng, [0, 4 * one, 30 * one])
+  for _ in 0..=rng.below(4) {
+    limits.push(limit)
+    limit += pick(edit rng, [1, 20 * one, 150 * one])
+  }
+
+  var zones = List<Text>()
+  for _ in 0..=rng.below(4) {
+    zones.push(pick(edit rng, ["deck", "deck", "freezer", "hold"]))
+  }
+
+  highest = bands.map(band => band.rate).max() else panic("there's a band")
+  cautious = highest + pick(edit rng, [0, 1, one])
+  Rules {
+    bands,
+    cautious,
+    lifetime: pick(edit rng, [1, 2, 10, 45, Int.max_value()]),
+    limits,
+    zones,
+  }
+}
+
+fn Rules.json(self) -> Text {
+  bands =
+    @bands.map(band => "\{\"up_to_celsius\": {figure(band.up_to)}, \"rate\": {figure(band.rate)}}")
+  grades =
+    List.filled_by(@limits.size, i => "\{\"name\": \"G{i}\", \"limit\": {figure(@limits[i])}}")
+  rooms = List.filled_by(@zones.size, i => "\{\"name\": \"R{i}\", \"zone\": \"{@zones[i]}\"}")
+  """
+    \{
+      "bands": [{bands.join(", ")}],
+      "cautious_rate": {figure(@cautious)},
+      "reading_lasts_minutes": {@lifetime},
+      "grades": [{grades.join(", ")}],
+      "rooms": [{rooms.join(", ")}]
+    }
+    """
+}
+
+fn Rules.rate(self, temperature: Int?) -> Int {
+  degrees = temperature else return @cautious
+  @bands.filter(band => degrees <= band.up_to).min_by(band => band.up_to)?.rate else @cautious
+}
+
+data Sample { minute: Int, room: Int, degrees: Int? }
+data Bill { haul: Text, spent: Int = 0, counted: Int = 0, missing: Int = 0 }
+data Fish { name: Text, kind: Text, room: Int?, bill: Bill }
+data Boat { rules: Rules, minute: Int, samples: List<Sample> = [], fish: List<Fish> = [] }
+
+fn Boat.temperature(self, room: Int) -> Int? {
+  newest = try @samples.last_where(each => each.room == room)
+  if @minute - newest.minute >= @rules.lifetime { return none }
+  var rivals = @samples.filter(each => each.room == room and each.minute == newest.minute)
+  rivals.sort_by(each => (each.degrees is none, @rules.rate(each.degrees)))
+  rivals[rivals.size - 1].degrees
+}
+
+fn Boat.wait_until(edit self, ms: Int) {
+  while (@minute + 1) * minute_ms <= ms {
+    temperatures = List.filled_by(@rules.zones.size, room => @temperature(room))
+    for edit fish in @fish {
+      temperature = temperatures[fish.room else continue]
+      fish.bill.spent += @rules.rate(temperature)
+      fish.bill.counted += 1
+      if temperature is none { fish.bill.missing += 1 }
+    }
+
+    @minute += 1
+  }
+}
+
+// Takes a reading at or near a band's edge, and returns its cells.
+fn Boat.read_any_room(edit self, edit rng: Rng) -> Text {
+  room = rng.below(@rules.zones.size)
+  degrees = pick(edit rng, @rules.bands).up_to + pick(edit rng, [-one, -1, 0, 1])
+  has_failed = rng.chance(0.15)
+  @samples.push(Sample { minute: @minute, room, degrees: if has_failed { none } else { degrees } })
+  if has_failed { "R{room}," } else { "R{room},{figure(degrees)}" }
+}
+
+// Returns the cells all_of and part_of. The first `whole` of the sources are used up.
+fn Boat.pour(edit self, sources: [Int], whole: Int, into: Int) -> Text {
+  for i, source in sources {
+    if @fish[source].bill.spent > @fish[into].bill.spent { @fish[into].bill = @fish[source].bill }
+    if i < whole { @fish[source].room = none }
+  }
+
+  names: List<Text> = sources.map(source => @fish[source].name)
+  "{names[..whole].join(" ")},{names[whole..].join(" ")}"
+}
+
+// Does something that's possible now, and returns its cells.
+fn Boat.handle_any_lot(edit self, edit rng: Rng) -> Text {
+  var aboard = List.filled_by(@fish.size, i => i).filter(i => @fish[i].room is not none)
+  rng.shuffle(edit aboard)
+  sources = aboard.first_items(1 + rng.below(3))
+  whole = rng.below(sources.size + 1)
+  room = rng.below(@rules.zones.size)
+  name = "{pick(edit rng, ["A", "Z", "Å"])}{@fish.size}"
+  action = pick(edit rng, [
+    "haul", "haul", "move", "move", "batch", "block", "pallet", "add", "add", "finish",
+  ])
+  match action {
+    "move" if aboard.size > 0 => {
+      @fish[aboard[0]].room = room
+      "move,{@fish[aboard[0]].name},R{room},,"
+    }
+    "finish" if aboard.size > 0 => {
+      @fish[aboard[0]].room = none
+      "finish,{@fish[aboard[0]].name},,,"
+    }
+    "batch" | "block" | "pallet" if aboard.size > 0 => {
+      @fish.push(Fish { name, kind: action, room, bill: @fish[sources[0]].bill })
+      "{action},{name},R{room},{@pour(sources, whole, into: @fish.size - 1)}"
+    }
+    "add" if aboard.size > sources.size => {
+      into = aboard[sources.size]
+      ingredients = @pour(sources, whole, into)
+      "add,{@fish[into].name},,{ingredients}"
+    }
+    else => {
+      @fish.push(Fish { name, kind: "haul", room, bill: Bill { haul: name } })
+      "haul,{name},R{room},,"
+    }
+  }
+}
+
+data Line { title: Text, drops_in: Int?, text: Text }
+
+const titles: List<Text> = [
+  "Waiting to be frozen",
+  "In the freezers and the hold",
+  "Used up or finished",
+]
+
+fn Boat.line(self, fish: Fish) -> Line {
+  var title = 2, place = "- -", rate = 0
+  if fish.room is some(room) {
+    title = if @rules.zones[room] == "deck" { 0 } else { 1 }
+    place = "R{room} {@temperature(room).map(figure) else "missing"}"
+    rate = @rules.rate(@temperature(room))
+  }
+
+  Bill { haul, spent, counted, missing } = fish.bill
+  var verdict = "below grade {figure(spent)} -", drops_in: Int? = none
+  grade = @rules.limits.count(limit => limit < spent)
+  if @rules.limits.get(grade) is some(limit) {
+    verdict = "G{grade} {figure(spent)} {figure(limit)}"
+    if rate > 0 { drops_in = (limit + 1 - spent).ceil_div(rate) }
+  }
+
+  times = "{drops_in.map(duration) else "-"} {haul} {duration(counted)} {duration(missing)}"
+  Line {
+    title: titles[title],
+    drops_in,
+    text: "{fish.name} {fish.kind} {place} {verdict} {times}\n",
+  }
+}
+
+fn Boat.report(self) -> Text {
+  lines = @fish.map(fish => @line(fish)).sorted_by(line => line.drops_in else Int.max_value())
+  var text = "Grades at {timestamp(@minute * minute_ms)}\n"
+  for title in titles {
+    listed = lines.filter(line => line.title == title)
+    text += "\n{title}: {listed.size.with_noun("lot", "lots")}\n"
+    if listed.size > 0 {
+      text += "Lot Kind Room °C Grade Spent Limit Drops in Haul Counted Missing\n"
+    }
+
+    for line in listed { text += line.text }
+  }
+
+  text
+}
+
+data Row { ms: Int, cells: Text }
+
+// The row goes anywhere below those with the same time, since they apply from the top.
+fn shuffle_in(edit rng: Rng, edit rows: List<Row>, take row: Row) {
+  first = (rows.find_last_where(each => each.ms == row.ms) else -1) + 1
+  rows.insert(first + rng.below(rows.size - first + 1), row)
+}
+
+fn write_log(edit rng: Rng, header: Str, rows: [Row]) -> Text {
+  var text = "{header}\n"
+  for row in rows { text += "{in_any_zone(edit rng, row.ms)},{row.cells}\n" }
+  if rng.chance(0.5) { return text }
+
+  // A Norwegian spreadsheet has decimal commas, though not in a time.
+  text.lines()
+    .map(line => {
+      (time, cells) = line.cut(',')
+      "{time};{(cells else "").replace(",", ";").replace(".", ",")}\r\n"
+    })
+    .join("")
+}
+
+// Rows often share a time, a second or a minute, or fall on either side of a minute's end.
+fn any_pause(edit rng: Rng, now: Int) -> Int {
+  left = minute_ms - now.floor_mod(minute_ms)
+  pauses = [0, 1, 1000 * rng.below(60), left - 1, left, 1000 * rng.below(1200)]
+  pick(edit rng, pauses)
+}
+
+// What `--all --at TIME` should print, with one space between its cells.
+pub data Checkpoint { ms: Int, time: Text, rows_left_out: Int, report: Text }
+
+// The checkpoints are in time order, and the last one is after every row.
+pub data Trip { policy: Text, handling: Text, temperatures: Text, checkpoints: List<Checkpoint> }
+
+pub fn any_trip(seed: Int, rows: Int) -> Trip {
+  var rng = random.new(seed)
+
+  // It starts just before 1970, or just before Norway's clocks go back.
+  start = pick(edit rng, ["1969-12-31T23:30:00Z", "2027-10-31T00:30:00Z"])
+  var now = Timestamp.parse(start).moment().ms()
+  var boat = Boat { rules: any_rules(edit rng), minute: now / minute_ms }
+  var handling = List<Row>(), readings = List<Row>(), checkpoints = List<Checkpoint>()
+  for rows_left_out in reverse 0..rows {
+    if rng.chance(0.5) {
+      row = Row { ms: now, cells: boat.read_any_room(edit rng) }
+      shuffle_in(edit rng, edit readings, row)
+    } else {
+      row = Row { ms: now, cells: boat.handle_any_lot(edit rng) }
+      shuffle_in(edit rng, edit handling, row)
+    }
+
+    pause = any_pause(edit rng, now)
+    if rows_left_out == 0 or (pause > 0 and rng.chance(0.1)) {
+      ms = now + pick(edit rng, [0, pause / 2, max(pause - 1, 0)])
+      boat.wait_until(ms)
+      checkpoints.push(Checkpoint {
+        ms,
+        time: in_any_zone(edit rng, ms),
+        rows_left_out,
+        report: boat.report(),
+      })
+    }
+
+    now += pause
+    boat.wait_until(now)
+  }
+
+  Trip {
+    policy: boat.rules.json(),
+    handling: write_log(edit rng, "time,action,lot,room,all_of,part_of", handling),
+    temperatures: write_log(edit rng, "time,room,celsius", readings),
+    checkpoints,
+  }
+}
