@@ -1,5 +1,6 @@
 // These tests run the real main on a simulated machine.
 import server/scenarios { CommandResult, run_command, write_file }
+import ./policy { Points }
 import ./trips { Trip, any_trip }
 
 const demo_policy: Str = embed "../demo/policy.json"
@@ -118,5 +119,42 @@ test "any policy and trip give the model's reports" (seed: u32) with scenarios {
       expect without_padding(ran.stdout) == checkpoint.report
       expect ran.exit_code == 0
     }
+  })
+}
+
+data Printed { grades_lost: Int, spent: Points }
+
+// A generated policy's grades are G0, G1 and so on, and any other is "below grade".
+fn lots_in(printed: Str) -> Map<Text, Printed> {
+  var lots = Map<Text, Printed>()
+  for line in printed.replace("below grade", "G99").lines() {
+    [lot, _, _, _, grade, spent, _, _, _, _, _] = line.words().list() else continue
+    lots[lot] = Printed {
+      grades_lost: grade.trim_prefix("G").to_int() else panic("that isn't a grade"),
+      spent: Points.read(spent) else panic("that isn't a number"),
+    }
+  }
+
+  lots
+}
+
+// This doesn't ask the model, so it would notice a rule that the model and the code both get wrong.
+test "on the same files, a later report is never better" (seed: u32) with scenarios {
+  trip = any_trip(seed, rows: 50)
+  times = trip.checkpoints.flat_map(each => [each.ms, each.ms + 1, each.ms + 60_000]).sorted()
+  with_trip(trip, () => {
+    var earlier = Map<Text, Printed>()
+    for ms in times {
+      ran = run_command("{files} --all --at {trips.timestamp(ms)}")
+      expect ran.exit_code == 0
+      later = lots_in(ran.stdout)
+      for lot, was in earlier {
+        expect later[lot].spent >= was.spent and later[lot].grades_lost >= was.grades_lost
+      }
+
+      earlier = later
+    }
+
+    expect not earlier.is_empty()
   })
 }
