@@ -87,7 +87,11 @@ fn read_entries<Row: csv.Csv + Owned>(
   }
 
   // This checks the header, so that a lone row with no header isn't taken for an empty log.
-  if entries.is_empty() { _ = csv.decode<Row>(text, separator, options) }
+  if entries.is_empty() {
+    _ = csv.decode<Timed>(text, separator, options)
+    _ = csv.decode<Row>(text, separator, options)
+  }
+
   entries
 }
 

@@ -62,4 +62,5 @@ test "a misspelled column is refused" {
 test "a log may have no rows, but it needs its header" {
   expect read_handling(handling_header).is_empty()
   expect read_temperatures("{noon},hold,-20") fails csv.RecordError { .. }
+  expect read_temperatures("room,celsius\n") fails csv.RecordError { column: "time", .. }
 }
