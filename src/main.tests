@@ -79,6 +79,32 @@ test "a mistake names its file and line, and no report is printed" with scenario
   })
 }
 
+test "a row that could hide exposure is refused" with scenarios {
+  (cells, message) = each(
+    ("haul,H1,deck,,", "line 11: the name H1 has been used before"),
+    ("move,H9,hold,,", "line 11: there's no lot called H9 at that time"),
+    ("block,K3,freezer,,", "line 11: a mix needs at least one ingredient"),
+    ("block,K3,freezer,H3,H3", "line 11: H3 is named twice"),
+    (
+      "block,K3,freezer,,H3,H2",
+      "a row has a different number of cells than the header, on line 11",
+    ),
+  )
+  with_demo(() => {
+    write_file("handling.csv", "{demo_handling}2027-01-05T11:20:00Z,{cells}\n")
+    expect run_demo() == refusal("handling.csv: {message}")
+  })
+}
+
+test "4,5 degrees in a comma-separated log isn't read as 4" with scenarios {
+  with_demo(() => {
+    write_file("temperatures.csv", demo_temperatures.replace("deck,5", "deck,4,5"))
+    expect run_demo() == refusal(
+      "temperatures.csv: a row has a different number of cells than the header, on line 2"
+    )
+  })
+}
+
 fn report_from(texts: [Text]) -> Text {
   entries = logs.read_handling(texts[1]) + logs.read_temperatures(texts[2])
   until = Timestamp.parse("9999-12-31T23:59:59Z")
