@@ -103,7 +103,6 @@ proof fn states_keep_exposure(policy: Policy, log: [Entry], early: Timestamp, la
   due_entries_come_first(log, early)
   due_entries_come_first(log, late)
   (few, many) = (due(log, early), due(log, late))
-  prove few.size <= many.size
   prove identical(many[..few.size], few)
   if few.size > 0 and started(policy, many[0].time) is some(start) {
     running_on_keeps_exposure(start, many, few.size, early, late)

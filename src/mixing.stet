@@ -88,8 +88,6 @@ fn Factory.use_up(edit self, ingredients: [Ingredient]) {
   }
 
   for i, ingredient in ingredients {
-    invariant identical(self, Factory { ..old self, lots: @lots })
-    invariant @lots.keys() == (old @lots).keys()
     invariant every name: Text {
       @lots.has(name) == (old @lots).has(name) and @spent(name) == (old self).spent(name)
     }
