@@ -6,6 +6,7 @@ pub spec fn due(entries: [Entry], until: Timestamp) -> [Entry] {
   entries.filter(entry => entry.time <= until)
 }
 
+// A claim can't call code that edits a factory, so these three return the one that would result.
 fn started(policy: Policy, time: Timestamp) -> Factory? { Factory.new(policy, minute_of(time)) }
 
 fn advanced(take ship: Factory, time: Timestamp) -> Factory? {

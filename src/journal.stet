@@ -41,7 +41,7 @@ pub spec fn can_happen(ship: Factory, event: Event) -> Bool {
 // The mark that an event leaves. The factory's own methods claim the details.
 pub spec fn has_happened(ship: Factory, event: Event, before: Factory) -> Bool {
   match event {
-    :reading(room, temperature) => any i in 0..ship.meters.size {
+    :reading(room, temperature) => ship.lots == before.lots and any i in 0..ship.meters.size {
       ship.policy.rooms[i].name == room
         and before.meters.get(i) is some(earlier)
         and ship.meters[i].has_recorded(
@@ -50,9 +50,10 @@ pub spec fn has_happened(ship: Factory, event: Event, before: Factory) -> Bool {
           earlier,
         )
     }
-    :haul(lot, room) | :move(lot, room) => ship.is_in(lot, room)
-    :repack(lot, _, room, ingredients) =>
-      ship.is_in(lot, room) and has_taken_in(ship, lot, ingredients, before)
+    :haul(lot, room) | :move(lot, room) => ship.is_in(lot, room) and ship.changes_only(lot, before)
+    :repack(lot, product, room, ingredients) => ship.is_in(lot, room)
+      and ship.lots.get(lot)?.kind == product
+      and has_taken_in(ship, lot, ingredients, before)
     :add(lot, ingredients) => has_taken_in(ship, lot, ingredients, before)
     :finish(lot) => ship.has_just_finished(lot, before)
   }
@@ -66,6 +67,12 @@ pub spec fn has_taken_in(
 ) -> Bool {
   ship.has_used_up(ingredients, before)
     and every each in ingredients { ship.spent(lot) >= before.spent(each.lot) }
+    and ship.keeps_time_and_meters(before)
+    and every other: Text {
+      other == lot
+        or factory.uses_up(ingredients, other)
+        or ship.lots.get(other) == before.lots.get(other)
+    }
 }
 
 pub fn apply(edit ship: Factory, event: Event) {
