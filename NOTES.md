@@ -9,19 +9,20 @@
 
 ## Rules that must always hold
 1. A lot's exposure never goes down.
-2. A lost grade never comes back, however cold the fish gets.
+2. A lost grade never comes back, however cold the fish gets. On the same files, a later report never shows less exposure or a better grade.
 3. A mix takes the worst exposure among its ingredients, so repacking never hides bad fish.
 4. Every minute since hauling is counted exactly once.
 5. A minute with no temperature is charged at the cautious rate, and never costs less than a measured one.
-6. The waiting fish that will drop a grade first is listed first, and no waiting fish is left off the list.
+6. The waiting fish that will drop a grade first is listed first, and no waiting fish is left off the list or listed twice.
 
 ## Other rules
 - A policy's bands and grade limits must rise strictly, and its grades and rooms need distinct names. Rates needn't rise with temperature.
 - Numbers have at most four decimal places. A rate is at most 100,000 and a limit at most 10^14, which keeps every sum exact. A temperature below absolute zero is refused.
 - Seconds put rows in order, but time is charged in whole minutes. A minute is charged to the room that the lot ends it in.
-- Of two readings for a room in one minute, the costlier stands, and a missing one wins a tie.
+- Of two readings for a room in one minute, the costlier stands, and a missing one wins a tie. Of two measured ones that cost the same, the later is shown.
 - If ingredients tie for the worst exposure, the mix takes its haul and minutes from the first, counting `all_of` before `part_of`. A lot that's added to keeps its own.
 - Names are compared exactly. A lot's name can't be used again, or given twice in one mix.
 - Lots that will drop in the same minute are listed in the order they were made. Lots that won't drop, or have no grade left, come last.
+- A log needs all of its columns, even if it has no rows. Other columns are ignored, and a row with too many or too few cells is refused.
 - Rows dated after the report's time must be well formed, but aren't applied. The command says how many there were.
 - The report's heading gives its time in UTC.

@@ -68,15 +68,32 @@ pub fn waiting_after_an_hour(policy_json: Str) -> List<Standing> {
 
 ## What's proved
 
-These are proved of a `Factory` and its outlook, for every call that returns:
+These hold for every policy. **Of a `Factory`,** for every call that returns:
 
 - A lot's exposure never goes down, and more exposure never gives a better grade. So a lost grade stays lost.
-- A mix has exactly the worst exposure among its ingredients, and fish that's left over stays where it was.
+- A mix has exactly the worst exposure among its ingredients, with that ingredient's haul and minutes. In a tie it takes the first one's, and a lot that's added to keeps its own. What's used up is finished in that minute, and what's left over stays where it was.
 - A lot's counted minutes equal the time from its haul until now, or until it was finished. As time passes, each lot aboard pays for each minute once, at its room's rate. A move costs nothing.
-- A minute with no temperature costs the cautious rate, and no measured minute costs more.
-- A lot is given the best grade whose limit it hasn't passed, and at a steady rate, its forecast is right to the minute.
-- The waiting list has every lot that counts as waiting, with the first to drop at the front.
+- No action moves, stops or charges a lot that it doesn't name, and a reading changes no lot. A finished lot never changes, and a refused action changes nothing.
+- A minute with no temperature is counted as missing and costs the cautious rate, and no measured minute costs more. Whatever its path, a lot has paid at least that rate for each of its missing minutes.
 
-Reading the files, putting their rows in order, deciding which zones count as waiting, the *Missing* column and printing the report are only tested. So is the absence of panics, such as an overflow. The tests include generated trips against a minute-by-minute model, damaged files, and a six-week trip with 600,000 readings. A policy's own rules are checked when it's read or built.
+**Of the standings** that the report is made from:
+
+- Each has its lot's own kind, room, temperature, exposure, haul, and counted and missing minutes.
+- A lot is given the best grade whose limit it hasn't passed, and at a steady rate, its forecast is right to the minute.
+- The waiting list has exactly the lots that are aboard and outside the freezers and the hold, each once. The first to drop is at the front, and ties are in the order that the lots were made.
+
+**Of a replay,** once the files have been read:
+
+- Each row up to the report's time is applied once, in its own minute and in time order, with ties in the order given. A replay fails only if the factory can't take one of those rows.
+- Given two reports on the same rows, the later one has a standing for every lot of the earlier one, and never with less exposure or a better grade.
+- Replaying and laying out the report never panic, so no sum overflows. That leaves out running out of memory.
+
+## What's only tested or checked
+
+The proofs start at the parsed rows and stop at the standings. Reading the files and the options, handing them to the library, and the printed text are only tested. So is the absence of panics in reading, and in a `Factory` that you call yourself.
+
+The tests run the whole command on generated policies and trips, with shuffled rows, seconds and mixed offsets. They compare each report with a minute-by-minute model's, and later reports with earlier ones. They also try damaged files, and a six-week trip with 600,000 readings.
+
+A policy's own rules are checked at run time, when it's read or built.
 
 The command starts afresh on each run, so correcting a file can change a grade either way. NOTES.md has that and the other open questions.
