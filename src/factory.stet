@@ -217,6 +217,7 @@ pub fn Factory.record_temperature(edit self, room: Str, temperature: Celsius?) {
   claim if fails { identical(self, old self) }
   claim every name: Text { @spent(name) == (old self).spent(name) }
   claim @now == old @now and identical(@lots, old @lots)
+  claim every i in 0..@meters.size { @meters[i].total == (old @meters)[i].total }
 
   // The reading goes to the room that's named, and to no other.
   claim if succeeds {
