@@ -3,10 +3,10 @@ import cli
 import io
 import system
 import time { Timestamp }
-import ./journal
-import ./logs
-import ./policy { Policy }
-import ./report
+import gradeclock/journal
+import gradeclock/logs
+import gradeclock/policy { Policy }
+import gradeclock/report
 
 // Shows each lot's present grade, and which waiting fish will drop a grade first.
 data Options {

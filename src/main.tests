@@ -1,6 +1,6 @@
 // These tests run the real main on a simulated machine.
 import server/scenarios { CommandResult, run_command, write_file }
-import ./policy { Points }
+import gradeclock/policy { Points }
 import ./trips { Trip, any_trip }
 
 const demo_policy: Str = embed "../demo/policy.json"
