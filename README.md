@@ -4,8 +4,8 @@ Fish on a trawler loses grade while it waits to be frozen, and whenever it warms
 
 ## The command
 
-    stet build
-    tmp/main demo/policy.json demo/handling.csv demo/temperatures.csv --at 2027-01-05T12:30:00+01:00
+    stet build src/gradeclock/main.stet
+    tmp/gradeclock demo/policy.json demo/handling.csv demo/temperatures.csv --at 2027-01-05T12:30:00+01:00
 
 ```text
 Grades at 2027-01-05T11:30:00Z
@@ -49,12 +49,12 @@ Times need seconds and an offset, so that a clock change can't repeat an hour. R
 
 ## The library
 
-Every module in src/ but main is the library, which reads no file or clock. `logs`, `journal.replay` and `report.render` do the command's work. To follow a live feed, tell a `Factory` what happens, from a module beside them:
+Add this folder to your own project with `stet add DIR trawler/gradeclock`. The library reads no file or clock. `logs`, `journal.replay` and `report.render` do the command's work. To follow a live feed, tell a `Factory` what happens:
 
 ```stet
-import ./factory { Factory, Ingredient }
-import ./outlook { Standing }
-import ./policy { Policy }
+import trawler/gradeclock { Factory, Ingredient }
+import trawler/gradeclock/outlook { Standing }
+import trawler/gradeclock/policy { Policy }
 
 pub fn waiting_after_an_hour(policy_json: Str) -> List<Standing> {
   var ship = Factory.new(Policy.parse(policy_json), 0)  // Times are minutes since 1970.

@@ -1,9 +1,10 @@
 #!/usr/bin/env python3
 # Runs the built program on a six-week trip: ten rooms that are read every minute, and 40,320 blocks
-# on 1,008 pallets. It runs in an empty folder.
+# on 1,008 pallets.
 import json
 import os
 import subprocess
+import tempfile
 from datetime import datetime, timedelta, timezone
 
 HOURS = 6 * 7 * 24
@@ -15,6 +16,9 @@ CELSIUS = {"deck": 3, "hold": -25, **{name: -35 for name in FREEZERS}}
 def stamp(minute):
     return (datetime(2027, 1, 1, tzinfo=timezone.utc) + timedelta(minutes=minute)).isoformat()
 
+
+folder = tempfile.TemporaryDirectory()  # This is removed when the script ends.
+os.chdir(folder.name)
 
 with open("policy.json", "w") as file:
     json.dump({

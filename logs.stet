@@ -1,7 +1,9 @@
 // Reads the foreman's two CSV logs: one of handling, and one of temperatures.
+pub module
+
 import csv
 import time { Timestamp }
-import ./factory { Ingredient }
+import ./gradeclock { Ingredient }
 import ./journal { Entry, Event }
 import ./policy { Celsius, Name }
 
@@ -95,10 +97,10 @@ fn read_entries<Row: csv.Csv + Owned>(
   entries
 }
 
-pub fn read_handling(text: Str) -> List<Entry> {
+pub fn read_handling(text: Str) -> List<Entry> fails BadRow | csv.ParseError | csv.RecordError {
   read_entries<HandlingRow>(text, row => row.event())
 }
 
-pub fn read_temperatures(text: Str) -> List<Entry> {
+pub fn read_temperatures(text: Str) -> List<Entry> fails BadRow | csv.ParseError | csv.RecordError {
   read_entries<TemperatureRow>(text, row => Event.reading(row.room, row.celsius))
 }

@@ -1,6 +1,8 @@
 // A room's meter adds up what a fish would have spent if it had always been in that room. A lot
 // pays the difference between the totals when it came and when it left, so the passing of time
 // costs the same however many lots are aboard.
+pub module
+
 import ./policy { Celsius, Points, Policy, Rate }
 
 const first_minute = -1_036_120_320
@@ -26,7 +28,7 @@ pub spec fn Exposure.is_fair_since(self, earlier: Exposure, policy: Policy) -> B
 
 pub spec fn Exposure.is_fair(self, policy: Policy) -> Bool { @is_fair_since(Exposure {}, policy) }
 
-pub fn Exposure.plus(self, other: Exposure) -> Exposure {
+internal fn Exposure.plus(self, other: Exposure) -> Exposure {
   Exposure {
     points: @points + other.points,
     measured_minutes: @measured_minutes + other.measured_minutes,
@@ -34,7 +36,7 @@ pub fn Exposure.plus(self, other: Exposure) -> Exposure {
   }
 }
 
-pub fn Exposure.minus(self, other: Exposure) -> Exposure {
+internal fn Exposure.minus(self, other: Exposure) -> Exposure {
   Exposure {
     points: @points - other.points,
     measured_minutes: @measured_minutes - other.measured_minutes,
@@ -68,7 +70,7 @@ pub spec fn Meter.missing(self, policy: Policy, from: Int, to: Int) -> Int {
   range_list(from, to).count(minute => @temperature_in(policy, minute) is none)
 }
 
-pub fn Meter.temperature(self, policy: Policy, now: Minute) -> Celsius? {
+internal fn Meter.temperature(self, policy: Policy, now: Minute) -> Celsius? {
   claim result == @temperature_in(policy, now)
 
   reading = try @latest
@@ -88,7 +90,7 @@ pub spec fn Meter.has_recorded(self, policy: Policy, reading: Reading, before: M
 }
 
 // Of two readings in one minute, the costlier one stands, and a missing one wins a tie.
-pub fn Meter.record(edit self, policy: Policy, reading: Reading) {
+internal fn Meter.record(edit self, policy: Policy, reading: Reading) {
   claim @total == old @total
   claim @has_recorded(policy, reading, before: old self)
 
@@ -101,7 +103,7 @@ pub fn Meter.record(edit self, policy: Policy, reading: Reading) {
 }
 
 // Charges the minutes of `from..to`.
-pub fn Meter.run(edit self, policy: Policy, from: Minute, to: Minute) {
+internal fn Meter.run(edit self, policy: Policy, from: Minute, to: Minute) {
   require from <= to
   claim @total.points.units == old @total.points.units + (old self).cost(policy, from, to)
   claim @total.missing_minutes == old @total.missing_minutes + (old self).missing(policy, from, to)

@@ -1,5 +1,7 @@
 // Each lot's present grade, and when it will lose it.
-import ./factory { Factory, Kind, Origin }
+pub module
+
+import ./gradeclock { Factory, Kind, Origin }
 import ./meter { Exposure }
 import ./policy { Celsius, Grade, Points, Policy, Rate, Room }
 

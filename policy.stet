@@ -1,4 +1,6 @@
 // The foreman's policy: what a minute costs at each temperature, and what each grade may spend.
+pub module
+
 import json { Json }
 
 // Exposure, in a unit of the foreman's choice.
@@ -54,7 +56,7 @@ fn are_distinct(names: [Text]) -> Bool {
 }
 
 // Unknown fields are refused, so that a misspelled one isn't silently ignored.
-pub fn Policy.parse(text: Str) -> Policy { json.decode_strict<Policy>(text) }
+pub fn Policy.parse(text: Str) -> Policy fails json.Error { json.decode_strict<Policy>(text) }
 
 // A temperature that's missing, or warmer than every band, is charged at the cautious rate.
 pub fn Policy.rate_at(self, temperature: Celsius?) -> Rate {

@@ -1,5 +1,5 @@
 // Batching and repacking, which carry exposure from one lot to another.
-part of factory
+part of gradeclock
 
 // Whether these are different lots that are all aboard.
 pub spec fn Factory.can_mix(self, ingredients: [Ingredient]) -> Bool {
@@ -123,13 +123,8 @@ pub spec fn Factory.has_used_up(self, ingredients: [Ingredient], before: Factory
 }
 
 // Makes a new batch, block or pallet out of other lots.
-pub fn Factory.repack(
-  edit self,
-  name: Str,
-  product: Product,
-  room: Str,
-  ingredients: [Ingredient],
-) {
+pub fn Factory.repack(edit self, name: Str, product: Product, room: Str, ingredients: [Ingredient])
+    fails Refusal {
   claim succeeds
     == (@has_room(room) and not (old @lots).has(name) and (old self).can_mix(ingredients))
   claim if fails { identical(self, old self) } else { @is_in(name, room) }
@@ -174,7 +169,7 @@ pub fn Factory.repack(
 }
 
 // Adds fish to a lot that already exists, such as a pallet that's being filled.
-pub fn Factory.add(edit self, name: Str, ingredients: [Ingredient]) {
+pub fn Factory.add(edit self, name: Str, ingredients: [Ingredient]) fails Refusal {
   claim succeeds
     == ((old self).is_aboard(name)
       and (old self).can_mix(ingredients)

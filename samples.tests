@@ -1,5 +1,5 @@
 // What the tests of several modules share.
-import ./factory { Factory }
+import ./gradeclock { Factory }
 import ./policy { Policy }
 
 pub const policy_json = """

@@ -1,5 +1,7 @@
 // Follows every lot of fish through the ship. Tell a Factory what happens in the order that it
 // happens. Only `advance` charges for time, and everything else takes place at the present minute.
+pub module
+
 part mixing
 
 import ./meter { Exposure, Meter, Minute, Reading }
@@ -189,7 +191,7 @@ pub spec fn Factory.has_record_of(self, name: Str, source: Str, before: Factory)
 }
 
 // Lets time pass until `to`.
-pub fn Factory.advance(edit self, to: Minute) {
+pub fn Factory.advance(edit self, to: Minute) fails Refusal {
   claim fails == (to < old @now)
   claim if fails { identical(self, old self) } else { @now == to and identical(@lots, old @lots) }
   claim every i in 0..@meters.size { @meters[i].latest == (old @meters)[i].latest }
@@ -212,7 +214,7 @@ pub fn Factory.advance(edit self, to: Minute) {
 }
 
 // The temperature applies from the present minute on. Pass none if the sensor has failed.
-pub fn Factory.record_temperature(edit self, room: Str, temperature: Celsius?) {
+pub fn Factory.record_temperature(edit self, room: Str, temperature: Celsius?) fails Refusal {
   claim succeeds == @has_room(room)
   claim if fails { identical(self, old self) }
   claim every name: Text { @spent(name) == (old self).spent(name) }
@@ -240,7 +242,7 @@ pub fn Factory.record_temperature(edit self, room: Str, temperature: Celsius?) {
 }
 
 // Starts the clock for a new haul.
-pub fn Factory.haul(edit self, name: Str, room: Str) {
+pub fn Factory.haul(edit self, name: Str, room: Str) fails Refusal {
   claim succeeds == (@has_room(room) and not (old @lots).has(name))
   claim if fails { identical(self, old self) }
   claim if succeeds {
@@ -263,7 +265,7 @@ pub fn Factory.haul(edit self, name: Str, room: Str) {
   @lots[name] = Lot { kind: :haul, origin, carried: Exposure {}, place }
 }
 
-pub fn Factory.move(edit self, name: Str, room: Str) {
+pub fn Factory.move(edit self, name: Str, room: Str) fails Refusal {
   claim succeeds == (@has_room(room) and (old self).is_aboard(name))
   claim if fails { identical(self, old self) } else { @is_in(name, room) }
   claim if succeeds { @has_record_of(name, source: name, before: old self) }
@@ -276,7 +278,7 @@ pub fn Factory.move(edit self, name: Str, room: Str) {
 }
 
 // Stops the clock for a lot that was landed, discarded or used up.
-pub fn Factory.finish(edit self, name: Str) {
+pub fn Factory.finish(edit self, name: Str) fails Refusal {
   claim succeeds == (old self).is_aboard(name)
   claim if fails { identical(self, old self) } else { @lots[name].place == :finished(@now) }
   claim @lots.keys() == (old @lots).keys()

@@ -1,8 +1,10 @@
 // Replays a trip's events, which may come from several logs and in any order.
+pub module
+
 part history
 
 import time { Timestamp }
-import ./factory { Factory, Ingredient, Product, Refusal }
+import ./gradeclock { Factory, Ingredient, Product, Refusal }
 import ./meter { Minute, Reading }
 import ./outlook { Standing }
 import ./policy { Celsius, Policy }
@@ -70,12 +72,12 @@ pub spec fn has_taken_in(
     and ship.keeps_time_and_meters(before)
     and every other: Text {
       other == lot
-        or factory.uses_up(ingredients, other)
+        or gradeclock.uses_up(ingredients, other)
         or ship.lots.get(other) == before.lots.get(other)
     }
 }
 
-pub fn apply(edit ship: Factory, event: Event) {
+pub fn apply(edit ship: Factory, event: Event) fails Refusal {
   claim ship.now == old ship.now and ship.policy == old ship.policy
   claim if fails { identical(ship, old ship) }
   claim succeeds == can_happen(old ship, event)
@@ -101,7 +103,8 @@ pub fn in_time_order(take entries: List<Entry>) -> List<Entry> {
 }
 
 // The factory as it stood at `until`.
-pub fn replay(policy: Policy, take entries: List<Entry>, until: Timestamp) -> Factory {
+pub fn replay(policy: Policy, take entries: List<Entry>, until: Timestamp) -> Factory
+    fails Refused {
   claim never panics
   claim if succeeds { result.now == minute_of(until) and result.policy == policy }
 

@@ -1,11 +1,11 @@
 // These tests run the real main on a simulated machine.
-import server/scenarios { CommandResult, run_command, write_file }
 import gradeclock/policy { Points }
+import server/scenarios { CommandResult, run_command, write_file }
 import ./trips { Trip, any_trip }
 
-const demo_policy: Str = embed "../demo/policy.json"
-const demo_handling: Str = embed "../demo/handling.csv"
-const demo_temperatures: Str = embed "../demo/temperatures.csv"
+const demo_policy: Str = embed "../../demo/policy.json"
+const demo_handling: Str = embed "../../demo/handling.csv"
+const demo_temperatures: Str = embed "../../demo/temperatures.csv"
 const files = "policy.json handling.csv temperatures.csv"
 
 fn with_demo(scene: fn()) {

@@ -1,7 +1,9 @@
 // Lays out the factory's standings as tables for the foreman.
+pub module
+
 import time
 import unicode
-import ./factory { Factory }
+import ./gradeclock { Factory }
 import ./outlook { Stage, Standing }
 
 const headings: List<Text> = [
