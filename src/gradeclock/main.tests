@@ -105,6 +105,19 @@ test "4,5 degrees in a comma-separated log isn't read as 4" with scenarios {
   })
 }
 
+test "ditto marks in a column of notes don't hide a move to the deck" with scenarios {
+  handling = """
+    time,action,lot,room,all_of,part_of,note
+    2027-01-05T07:00:00Z,haul,H1,deck,,,cod
+    2027-01-05T07:10:00Z,block,K1,freezer,H1,,"
+    2027-01-05T08:00:00Z,move,K1,deck,,,"
+    """
+  with_demo(() => {
+    write_file("handling.csv", handling)
+    expect run_demo() == refusal("handling.csv: line 3: a quote isn't closed until a later row")
+  })
+}
+
 fn report_from(texts: [Text]) -> Text {
   entries = logs.read_handling(texts[1]) + logs.read_temperatures(texts[2])
   until = Timestamp.parse("9999-12-31T23:59:59Z")
