@@ -64,3 +64,34 @@ test "a log may have no rows, but it needs its header" {
   expect read_temperatures("{noon},hold,-20") fails csv.RecordError { .. }
   expect read_temperatures("room,celsius\n") fails csv.RecordError { column: "time", .. }
 }
+
+// A temperature log with a line for each note. The first note is in the header.
+fn log_with_notes(notes: [Str], column: Size, separator: Str, line_end: Str) -> Text {
+  var text = ""
+  for i, note in notes {
+    var cells: List<Text> = if i == 0 { ["time", "room", "celsius"] } else { [noon, "deck", "5"] }
+    cells.insert(column, note)
+    text += cells.join(separator) + line_end
+  }
+
+  text
+}
+
+fn any_note() -> Str { each("cod", `"`, `"big`, `12"`) }
+
+test "whatever is typed in another column, a log that's accepted has all of its rows" {
+  notes = [any_note(), any_note(), any_note(), any_note()]
+  text = log_with_notes(notes, column: each(0..=3), separator: each(",", ";"), line_end: "\n")
+  entries = read_temperatures(text) catch _ {
+    expect text.has('"')
+    return
+  }
+
+  expect entries.map(entry => entry.line) == [2, 3, 4]
+}
+
+test "a note that a spreadsheet has quoted is accepted, even if it has several lines" {
+  note: Str = each(`""""`, "\"cod, ling; tusk\nand so on\"", "\"iced at\n{noon}\"", "\"a,{noon}\"")
+  text = log_with_notes([note, note, note], each(0..=3), each(",", ";"), each("\n", "\r\n"))
+  expect read_temperatures(text).size == 2
+}
