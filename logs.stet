@@ -13,6 +13,7 @@ pub table Problem      | message: Str {
   needs_room           | "this action needs a room"
   takes_no_room        | "this action takes no room"
   takes_no_ingredients | "this action takes nothing in all_of or part_of"
+  hides_a_row          | "a quote isn't closed until a later row"
 }
 
 pub BadRow is Shown {
@@ -67,6 +68,24 @@ fn HandlingRow.event(self) -> Event {
   }
 }
 
+fn is_time(text: Str) -> Bool {
+  _ = Timestamp.parse(text.trim()) catch _ { return false }
+  true
+}
+
+// Two stray quotes, such as ditto marks, turn the rows between them into one cell. Unlike a note of
+// several lines, that cell has a time next to a separator.
+fn hides_a_row(cells: [Text], separator: csv.Separator) -> Bool {
+  for cell in cells {
+    if not cell.has('\n') { continue }
+    for line in cell.lines() {
+      if line.has(separator) and line.split(separator).any(is_time) { return true }
+    }
+  }
+
+  false
+}
+
 fn read_entries<Row: csv.Csv + Owned>(
   text: Str,
   event_of: fn(Row) -> Event fails Problem,
@@ -77,9 +96,14 @@ fn read_entries<Row: csv.Csv + Owned>(
   options = csv.RecordOptions { trim_cells: true, decimal_mark }
 
   var reader = csv.named_reader(text, separator), entries = List<Entry>()
+  if hides_a_row(reader.names, separator) {
+    fail BadRow { line: reader.line, problem: :hides_a_row }
+  }
+
   while reader.next() {
     if reader.row.all(cell => cell.is_blank()) { continue }
     line = reader.line
+    if hides_a_row(reader.row, separator) { fail BadRow { line, problem: :hides_a_row } }
     time = reader.decode<Timed>(options).time
     event = event_of(reader.decode<Row>(options)) catch Problem(problem) {
       fail BadRow { line, problem }
