@@ -95,3 +95,9 @@ test "a note that a spreadsheet has quoted is accepted, even if it has several l
   text = log_with_notes([note, note, note], each(0..=3), each(",", ";"), each("\n", "\r\n"))
   expect read_temperatures(text).size == 2
 }
+
+test "commas in a note don't make a Norwegian log unreadable" {
+  note = "\"sol, stille\nluke 1, åpen\nluke 2, lukket\""
+  entries = read_temperatures("time;room;celsius;note\r\n{noon};deck;5,5;{note}\r\n")
+  expect entries.size == 1 and entries[0].event == :reading("deck", 5.5)
+}
