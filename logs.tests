@@ -91,7 +91,8 @@ test "whatever is typed in another column, a log that's accepted has all of its 
 }
 
 test "a note that a spreadsheet has quoted is accepted, even if it has several lines" {
-  note: Str = each(`""""`, "\"cod, ling; tusk\nand so on\"", "\"iced at\n{noon}\"", "\"a,{noon}\"")
+  note: Str =
+    each(`""""`, "\"cod, ling; tusk\nand, so; on\"", "\"iced at\n{noon}\"", "\"a,{noon}\"")
   text = log_with_notes([note, note, note], each(0..=3), each(",", ";"), each("\n", "\r\n"))
   expect read_temperatures(text).size == 2
 }
@@ -100,4 +101,15 @@ test "commas in a note don't make a Norwegian log unreadable" {
   note = "\"sol, stille\nluke 1, åpen\nluke 2, lukket\""
   entries = read_temperatures("time;room;celsius;note\r\n{noon};deck;5,5;{note}\r\n")
   expect entries.size == 1 and entries[0].event == :reading("deck", 5.5)
+}
+
+test "a note's punctuation never changes how its log is split" {
+  marks = [",", ";", "\t", "|"]
+  mark = each(marks)
+  heading: Text = each("note", "\"note{mark} time\"")
+  note = "\"{"a{mark} b\n".repeat(each(0..=3))}c{mark} d\""
+  text =
+    log_with_notes([heading, note, note], each(0..=3), separator: each(marks), line_end: "\r\n")
+  entries = read_temperatures(text)
+  expect entries.size == 2 and entries.all(entry => entry.event == :reading("deck", 5))
 }
