@@ -24,6 +24,7 @@
 - Names are compared exactly. A lot's name can't be used again, or given twice in one mix.
 - Lots that will drop in the same minute are listed in the order they were made. Lots that won't drop, or have no grade left, come last.
 - A log needs all of its columns, even if it has no rows. Other columns are ignored, and a row with too many or too few cells is refused.
+- A log's header decides its separator, which may also be a tab or a bar. Only semicolons go with decimal commas, and they need them.
 - A quoted cell may have several lines. But if one of them has a time next to a separator, the log is refused, since two stray quotes have probably swallowed a row.
 - Rows dated after the report's time must be well formed, but aren't applied. The command says how many there were.
 - The report's heading gives its time in UTC.

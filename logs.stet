@@ -68,6 +68,20 @@ fn HandlingRow.event(self) -> Event {
   }
 }
 
+const separators: List<csv.Separator> = [',', ';', '\t', '|']
+
+// Whether this finds the columns that both logs have.
+fn splits_header(text: Str, separator: csv.Separator) -> Bool {
+  reader = csv.named_reader(text, separator) catch _ { return false }
+  ["time", "room"].all(column => reader.names.any(name => name.trim() == column))
+}
+
+// The header decides, since the rows may hold any text. If no separator fits it, the log will be
+// refused, and the guess only serves to say why.
+fn separator_of(text: Str) -> csv.Separator {
+  separators.first_where(each => splits_header(text, each)) else csv.guess_separator(text)
+}
+
 fn is_time(text: Str) -> Bool {
   _ = Timestamp.parse(text.trim()) catch _ { return false }
   true
@@ -91,7 +105,7 @@ fn read_entries<Row: csv.Csv + Owned>(
   event_of: fn(Row) -> Event fails Problem,
 ) -> List<Entry> {
   // A Norwegian spreadsheet separates its cells with semicolons, and writes a decimal comma.
-  separator = csv.guess_separator(text)
+  separator = separator_of(text)
   decimal_mark: csv.DecimalMark = if separator == ';' { :comma } else { :point }
   options = csv.RecordOptions { trim_cells: true, decimal_mark }
 
