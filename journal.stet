@@ -4,7 +4,7 @@ pub module
 part history
 
 import time { Timestamp }
-import ./gradeclock { Factory, Ingredient, Product, Refusal }
+import ./gradeclock { Factory, Ingredient, Origin, Product, Refusal }
 import ./meter { Minute, Reading }
 import ./outlook { Standing }
 import ./policy { Celsius, Policy }
@@ -43,21 +43,33 @@ pub spec fn can_happen(ship: Factory, event: Event) -> Bool {
 // The mark that an event leaves. The factory's own methods claim the details.
 pub spec fn has_happened(ship: Factory, event: Event, before: Factory) -> Bool {
   match event {
-    :reading(room, temperature) => ship.lots == before.lots and any i in 0..ship.meters.size {
-      ship.policy.rooms[i].name == room
-        and before.meters.get(i) is some(earlier)
-        and ship.meters[i].has_recorded(
-          ship.policy,
-          Reading { taken_at: ship.now, temperature },
-          earlier,
-        )
-    }
-    :haul(lot, room) | :move(lot, room) => ship.is_in(lot, room) and ship.changes_only(lot, before)
+    :reading(room, temperature) => has_read(ship, room, temperature, before)
+    :haul(lot, room) => ship.is_in(lot, room)
+      and ship.changes_only(lot, before)
+      and ship.lots.get(lot)?.origin == Origin { haul: lot, hauled_at: ship.now }
+      and ship.spent(lot) == 0
+    :move(lot, room) => ship.is_in(lot, room)
+      and ship.changes_only(lot, before)
+      and ship.has_record_of(lot, source: lot, before: before)
     :repack(lot, product, room, ingredients) => ship.is_in(lot, room)
       and ship.lots.get(lot)?.kind == product
       and has_taken_in(ship, lot, ingredients, before)
     :add(lot, ingredients) => has_taken_in(ship, lot, ingredients, before)
+      and every room: Text { ship.is_in(lot, room) == before.is_in(lot, room) }
     :finish(lot) => ship.has_just_finished(lot, before)
+  }
+}
+
+pub spec fn has_read(ship: Factory, room: Str, temperature: Celsius?, before: Factory) -> Bool {
+  reading = Reading { taken_at: ship.now, temperature }
+  ship.has_room(room) and ship.lots == before.lots and every i in 0..ship.meters.size {
+    before.meters.get(i) is some(earlier)
+      and ship.meters[i].total == earlier.total
+      and if ship.policy.rooms[i].name == room {
+        ship.meters[i].has_recorded(ship.policy, reading, earlier)
+      } else {
+        ship.meters[i] == earlier
+      }
   }
 }
 
@@ -69,6 +81,8 @@ pub spec fn has_taken_in(
 ) -> Bool {
   ship.has_used_up(ingredients, before)
     and every each in ingredients { ship.spent(lot) >= before.spent(each.lot) }
+    and (ship.has_record_of(lot, source: lot, before: before)
+      or any each in ingredients { ship.has_record_of(lot, source: each.lot, before: before) })
     and ship.keeps_time_and_meters(before)
     and every other: Text {
       other == lot
