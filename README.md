@@ -21,7 +21,7 @@ Lot  Kind    Room   °C  Grade       Spent  Limit  Drops in  Haul  Counted  Miss
 P1   pallet  hold  -24  Superior  210.285    240  2d01h32m  H1      5h30m       0m
 ```
 
-*Drops in* assumes that the lot stays where it is, at the room's present rate. *Haul* is where the lot's worst fish came from, *Counted* is the time since that haul, and *Missing* is how much of it had no temperature.
+*Drops in* assumes that the lot stays where it is, at the room's present rate, even if the reading is about to run out. *Haul* is where the lot's worst fish came from, *Counted* is the time since that haul, and *Missing* is how much of it had no temperature.
 
 Without `--at`, the report is for now. `--all` adds the lots that are used up or finished. A mistake in a file stops the report, and exits with 1. A wrong option exits with 2, and a failed write with 3.
 
@@ -31,7 +31,7 @@ demo/ has one of each, with made-up figures.
 
 **The policy** gives a rate, in points a minute, for each band up to and including its temperature. Fish keeps a grade until its points are above that grade's limit. The cautious rate applies when the temperature is missing or above every band, and can't be lower than any band's rate. Each room's zone is `deck`, `freezer` or `hold`, and fish in a `deck` room is waiting.
 
-**The temperature log** has a reading on each row. It holds until the room's next one, for at most the policy's `reading_lasts_minutes`. An empty `celsius` means that the sensor has failed.
+**The temperature log** has a reading on each row. It holds until the room's next one, for at most the policy's `reading_lasts_minutes`. An empty `celsius` means that the sensor has failed. If a room has several readings in one minute, only the costliest is used, even after that minute.
 
 **The handling log** has an action on each row:
 
@@ -84,7 +84,7 @@ These hold for every policy. **Of a `Factory`,** for every call that returns:
 
 **Of a replay,** once the files have been read:
 
-- Each row up to the report's time is applied once, in its own minute and in time order, with ties in the order given. A replay fails only if the factory can't take one of those rows.
+- Each row up to the report's time is applied once, in its own minute and in time order, with ties in the order given. Applying a row changes no lot or room that it doesn't name. A replay fails only if the factory can't take one of those rows.
 - Given two reports on the same rows, the later one has a standing for every lot of the earlier one, and never with less exposure or a better grade.
 - Replaying and laying out the report never panic, so no sum overflows. That leaves out running out of memory.
 
@@ -92,8 +92,8 @@ These hold for every policy. **Of a `Factory`,** for every call that returns:
 
 The proofs start at the parsed rows and stop at the standings. Reading the files and the options, handing them to the library, and the printed text are only tested. So is the absence of panics in reading, and in a `Factory` that you call yourself.
 
-The tests run the whole command on generated policies and trips, with shuffled rows, seconds and mixed offsets. They compare each report with a minute-by-minute model's, and later reports with earlier ones. They also try damaged files, and a six-week trip with 600,000 readings.
+The tests run the whole command on generated policies and trips, with shuffled rows, seconds and mixed offsets. They compare each report with a minute-by-minute model's, and later reports with earlier ones. They also try damaged files, stray quotes in a column of notes, a full disk, a six-week trip with 600,000 readings, and adding the library to another project.
 
 A policy's own rules are checked at run time, when it's read or built.
 
-The command starts afresh on each run, so correcting a file can change a grade either way. NOTES.md has that and the other open questions.
+The command starts afresh on each run, so correcting a file, or adding a late row to it, can change a grade either way. NOTES.md has that and the other open questions.
