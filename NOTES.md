@@ -1,17 +1,10 @@
 # Notes
 
 ## Open questions for the owner
-- **May a late temperature record lower a charge?** A running `Factory` never revisits a minute. But the command keeps nothing between runs, so if the foreman fills a gap in the temperature file, the next report charges those minutes at the measured rate, and may show a better grade than the last report did. Under the demo's policy, a lot with 90 unrecorded minutes in the hold goes from Standard back to Superior once a reading of -30 turns up. If "never decreases" is meant to forbid that, the command has to save what it has charged.
-- **Does a room ever have two sensors?** Of two readings in one minute, the costlier stands until the room's next reading, so a cold probe can't hide a warm one. But if a lone sensor fails at 10:00:05 and gives -30 at 10:00:50, the demo's policy charges up to two hours as missing, which costs a grade. If there's always one sensor, the later reading should take over from the next minute. If there are several, the log should name them, since in different minutes the later one simply wins.
-- **Should a forecast allow for a reading that's about to run out?** We assume that readings keep coming. So a lot can be listed last, with 8 hours left, and yet drop first, in 81 minutes, because its sensor has died. The alternative is to forecast at the cautious rate from when the reading runs out, which would make all frozen fish look urgent.
-- **Is the cautious rate enough above the warmest band?** We charge it however hot the room is, and count those minutes as measured. The alternative is to refuse a reading that no band covers.
-- **May the cautious rate be below a band's rate?** We refuse such a policy, since a dead sensor would then flatter the fish.
-- **When is a temperature missing?** The spec doesn't say how long a reading holds, so the policy has to.
-- **Do blocks keep their own exposure on a pallet?** We treat a pallet as a mix. It takes its worst block's exposure, and so does whatever is later taken off it. The alternative is to keep each block's own figure, and show the worst for the pallet.
-- **Which fish are waiting?** We take it to be every lot outside the freezers and the hold, including frozen fish that was brought out again. Fresh fish in a freezer that has broken down isn't on that list, though it's charged and forecast in the freezers' own. The alternative is to go by temperature.
+None.
 
 ## Rules that must always hold
-1. A lot's exposure never goes down.
+1. A lot's exposure never goes down as time passes on the same records.
 2. A lost grade never comes back, however cold the fish gets. On the same files, a later report never shows less exposure or a better grade.
 3. A mix takes the worst exposure among its ingredients, so repacking never hides bad fish.
 4. Every minute since hauling is counted exactly once.
@@ -20,6 +13,13 @@
 7. No row of a log is left out without a word.
 
 ## Other rules
+- A report follows from the files that it's given. A late or corrected row may change a grade either way, and the command saves nothing. "Never decreases" is about time passing on the same records.
+- A room has one sensor.
+- The policy says how long a reading lasts.
+- A forecast assumes that readings keep coming.
+- Heat above every band is measured, and costs the cautious rate. A cautious rate below a band's is refused.
+- A pallet is a mix. It takes its worst block's exposure, and so does whatever is later taken off it.
+- Waiting fish is whatever is in a deck room, including frozen fish that was brought out again.
 - A policy's bands and grade limits must rise strictly, and its grades and rooms need distinct names. Rates needn't rise with temperature.
 - Numbers have at most four decimal places. A rate is at most 100,000 and a limit at most 10^14, which keeps every sum exact. A temperature below absolute zero is refused.
 - Seconds put rows in order, but time is charged in whole minutes. A minute is charged to the room that the lot ends it in, so a visit that starts and ends within one minute costs nothing.

@@ -96,4 +96,4 @@ The tests run the whole command on generated policies and trips, with shuffled r
 
 A policy's own rules are checked at run time, when it's read or built.
 
-The command starts afresh on each run, so correcting a file, or adding a late row to it, can change a grade either way. NOTES.md has that and the other open questions.
+The command starts afresh on each run, so correcting a file, or adding a late row to it, can change a grade either way. NOTES.md has the other rules.
