@@ -197,3 +197,48 @@ test "on the same files, a later report is never better" (seed: u32) with scenar
     expect not earlier.is_empty()
   })
 }
+
+// The hold's temperature log, from rows such as "06:00:10,-26".
+fn hold_log(rows: [Str]) -> Text {
+  "time,room,celsius\n" + rows.map(row => "2027-01-05T{row.replace(",", "Z,hold,")}\n").join("")
+}
+
+// Reports on H1, which was hauled into the hold at 06:00.
+fn run_hold(temperatures: [u8], at: Str = "07:30:00") -> CommandResult {
+  write_file(
+    "handling.csv",
+    "time,action,lot,room,all_of,part_of\n2027-01-05T06:00:00Z,haul,H1,hold,,\n",
+  )
+  write_file("temperatures.csv", temperatures)
+  run_command("{files} --at 2027-01-05T{at}Z")
+}
+
+fn last_line(ran: CommandResult) -> Text {
+  without_padding(ran.stdout.lines().last() else panic("there's no report: {ran.stderr}"))
+}
+
+test "a sensor that recovers within its minute costs only that minute" with scenarios {
+  with_demo(() => {
+    log = hold_log(["06:00:10,", "06:00:40,-26"])
+    expect last_line(run_hold(log)) == "H1 haul hold -26 Superior 3.089 240 164d12h32m H1 1h30m 1m"
+    expect last_line(run_hold(log, at: "06:00:50"))
+      == "H1 haul hold missing Superior 0 240 1h21m H1 0m 0m"
+    expect last_line(run_hold(log, at: "08:10:00"))
+      == "H1 haul hold missing Superior 33.119 240 1h09m H1 2h10m 11m"
+  })
+}
+
+test "a minute's last reading says if the sensor is back, and its costliest stands" with scenarios {
+  recovered = "H1 haul hold -26 Superior 3.089 240 164d12h32m H1 1h30m 1m"
+  warmer = "H1 haul hold -20 Superior 3.89 240 16d09h32m H1 1h30m 1m"
+  failed = "H1 haul hold missing Standard 270 480 1h11m H1 1h30m 1h30m"
+  with_demo(() => {
+    expect last_line(run_hold(hold_log(["06:00:10,-26", "06:00:40,"]))) == failed
+    expect last_line(run_hold(hold_log(["06:00:05,-20", "06:00:20,", "06:00:50,-26"]))) == warmer
+
+    // Last goes by time, and then by the order given.
+    expect last_line(run_hold(hold_log(["06:00:40,-26", "06:00:10,"]))) == recovered
+    expect last_line(run_hold(hold_log(["06:00:00,", "06:00:00,-26"]))) == recovered
+    expect last_line(run_hold(hold_log(["06:00:00,-26", "06:00:00,"]))) == failed
+  })
+}
