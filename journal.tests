@@ -67,8 +67,9 @@ data Model { now: Int = 0, readings: List<(Int, Spot, Weather)> = [], fish: List
 fn Model.weather(self, spot: Spot) -> Weather {
   for age in 0..30 {
     found = @readings.filter(each => each.0 == @now - age and each.1 == spot).map(each => each.2)
-    if found.has(:unknown) { return :unknown }
-    if found.max_by(each => each.cost) is some(worst) { return worst }
+    if found.last() == :unknown or (age == 0 and found.has(:unknown)) { return :unknown }
+    measured = found.filter(each => each != :unknown)
+    if measured.max_by(each => each.cost) is some(worst) { return worst }
   }
 
   :unknown

@@ -93,7 +93,10 @@ fn Boat.temperature(self, room: Int) -> Int? {
   newest = try @samples.last_where(each => each.room == room)
   if @minute - newest.minute >= @rules.lifetime { return none }
   var rivals = @samples.filter(each => each.room == room and each.minute == newest.minute)
-  rivals.sort_by(each => (each.degrees is none, @rules.rate(each.degrees)))
+  if newest.degrees is none { return none }
+  if @minute == newest.minute and rivals.any(each => each.degrees is none) { return none }
+  rivals.retain(each => each.degrees is not none)
+  rivals.sort_by(each => @rules.rate(each.degrees))
   rivals[rivals.size - 1].degrees
 }
 

@@ -1,0 +1,57 @@
+// Laws about several calls. This file is only here for its proofs, so users can't import it.
+import ./gradeclock { Factory }
+import ./meter { Minute }
+import ./policy { Celsius, Policy }
+
+// No temperature costs more than the one at `position`, and none after it costs as much.
+spec fn is_last_costliest(policy: Policy, given: [Celsius?], position: Int) -> Bool {
+  some(some(celsius)) = given.get(position) else return false
+  every i in 0..given.size {
+    given[i] is none
+      or if i > position {
+        policy.rate_at(given[i]) < policy.rate_at(celsius)
+      } else {
+        policy.rate_at(given[i]) <= policy.rate_at(celsius)
+      }
+  }
+}
+
+// Tells a factory of all of a room's readings for the present minute, whatever came in earlier
+// ones. Returns the room's temperature in `minute`, if no further reading comes.
+pub fn temperature_after(
+  edit ship: Factory,
+  room: Size,
+  given: [Celsius?],
+  minute: Minute,
+) -> Celsius? {
+  require room < ship.meters.size and given.size > 0 and minute >= ship.now
+  require if ship.meters[room].latest is some(earlier) { earlier.taken_at < ship.now }
+  claim never panics
+
+  // It's missing in the minute of a failure, if the sensor never came back, or once the readings
+  // have run out. At any other time, the sensor is believed.
+  claim (result is none)
+    == ((minute == ship.now and given.has(none))
+      or given[given.size - 1] is none
+      or minute >= ship.now + ship.policy.reading_lasts_minutes)
+  claim result is none or any i in 0..given.size {
+    given[i] == result and is_last_costliest(ship.policy, given, i)
+  }
+
+  // A minute in which the sensor failed is charged at the cautious rate, and a cold reading never
+  // hides a costlier temperature from the same minute.
+  claim if minute == ship.now and given.has(none) {
+    ship.policy.rate_at(result) == ship.policy.cautious_rate
+  }
+
+  claim every each in given {
+    each is none or ship.policy.rate_at(result) >= ship.policy.rate_at(each)
+  }
+
+  name = ship.policy.rooms[room].name
+  for temperature in given {
+    ship.record_temperature(name, temperature) catch _ { panic("the room is the policy's") }
+  }
+
+  ship.meters[room].temperature(ship.policy, minute)
+}
