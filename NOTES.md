@@ -11,6 +11,7 @@ None.
 5. A minute with no temperature is charged at the cautious rate, and never costs less than a measured one.
 6. The waiting fish that will drop a grade first is listed first, and no waiting fish is left off the list or listed twice.
 7. No row of a log is left out without a word.
+8. A minute in which the sensor failed is charged at the cautious rate, and a cold reading never hides a costlier temperature from the same minute.
 
 ## Other rules
 - A report follows from the files that it's given. A late or corrected row may change a grade either way, and the command saves nothing. "Never decreases" is about time passing on the same records.
@@ -23,7 +24,7 @@ None.
 - A policy's bands and grade limits must rise strictly, and its grades and rooms need distinct names. Rates needn't rise with temperature.
 - Numbers have at most four decimal places. A rate is at most 100,000 and a limit at most 10^14, which keeps every sum exact. A temperature below absolute zero is refused.
 - Seconds put rows in order, but time is charged in whole minutes. A minute is charged to the room that the lot ends it in, so a visit that starts and ends within one minute costs nothing.
-- Of two readings for a room in one minute, the costlier stands for as long as any reading does, and a missing one wins a tie. Of two measured ones that cost the same, the later is shown.
+- A minute's last reading goes by time, and then by the order given. In a live feed, that's the order of the calls.
 - If ingredients tie for the worst exposure, the mix takes its haul and minutes from the first, counting `all_of` before `part_of`. A lot that's added to keeps its own.
 - Names are compared exactly. A lot's name can't be used again, or given twice in one mix.
 - Lots that will drop in the same minute are listed in the order they were made. Lots that won't drop, or have no grade left, come last.

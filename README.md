@@ -31,7 +31,9 @@ demo/ has one of each, with made-up figures.
 
 **The policy** gives a rate, in points a minute, for each band up to and including its temperature. Fish keeps a grade until its points are above that grade's limit. The cautious rate applies when the temperature is missing or above every band, and can't be lower than any band's rate. Each room's zone is `deck`, `freezer` or `hold`, and fish in a `deck` room is waiting.
 
-**The temperature log** has a reading on each row. It holds until the room's next one, for at most the policy's `reading_lasts_minutes`. An empty `celsius` means that the sensor has failed. If a room has several readings in one minute, only the costliest is used, even after that minute.
+**The temperature log** has a reading on each row. It holds until the room's next one, for at most the policy's `reading_lasts_minutes`. If a room has several temperatures in one minute, the costliest stands, even after that minute, or the later of two that cost the same.
+
+An empty `celsius` means that the sensor has failed, and that minute is missing. If the minute's last reading is empty, the room stays missing. Otherwise the sensor has recovered, and the minute's costliest temperature stands from the next minute. It runs out when any reading of that minute would.
 
 **The handling log** has an action on each row:
 
@@ -75,6 +77,7 @@ These hold for every policy. **Of a `Factory`,** for every call that returns:
 - A lot's counted minutes equal the time from its haul until now, or until it was finished. As time passes, each lot aboard pays for each minute once, at its room's rate. A move costs nothing.
 - No action moves, stops or charges a lot that it doesn't name, and a reading changes no lot. A finished lot never changes, and a refused action changes nothing.
 - A minute with no temperature is counted as missing and costs the cautious rate, and no measured minute costs more. Whatever its path, a lot has paid at least that rate for each of its missing minutes.
+- Whatever readings a room is given in one minute, the costliest of their temperatures stands until its next reading, or the later of two that cost the same. The room is missing instead in just three cases: in that minute if any reading was empty, from then on if the last one was, and once they've run out. So a minute in which the sensor failed costs the cautious rate, and a cold reading never hides a costlier one from its minute.
 
 **Of the standings** that the report is made from:
 

@@ -213,7 +213,8 @@ pub fn Factory.advance(edit self, to: Minute) fails Refusal {
   @now = to
 }
 
-// The temperature applies from the present minute on. Pass none if the sensor has failed.
+// The temperature applies from the present minute on, or from the next if the sensor has failed in
+// this one. Pass none if the sensor has failed.
 pub fn Factory.record_temperature(edit self, room: Str, temperature: Celsius?) fails Refusal {
   claim succeeds == @has_room(room)
   claim if fails { identical(self, old self) }

@@ -12,6 +12,17 @@ test "a haul pays for each room on its path, from the minute that it's hauled" {
   expect ship.exposure("H1") == Exposure { points: 31.1, measured_minutes: 25, missing_minutes: 2 }
 }
 
+test "a live feed's sensor is believed again from the minute after it recovers" {
+  var ship = sample_factory()
+  ship.advance(5)
+  ship.haul("H1", "freezer")
+  ship.record_temperature("freezer", none)
+  ship.advance(5)
+  ship.record_temperature("freezer", -25)
+  for minute in 6..=15 { ship.advance(minute) }
+  expect ship.exposure("H1") == Exposure { points: 3.09, measured_minutes: 9, missing_minutes: 1 }
+}
+
 test "refreezing doesn't restore a grade" {
   var ship = sample_factory()
   ship.haul("H1", "deck")

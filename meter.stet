@@ -47,18 +47,27 @@ internal fn Exposure.minus(self, other: Exposure) -> Exposure {
 // The temperature is none if the sensor was read and gave nothing.
 pub data Reading { taken_at: Minute, temperature: Celsius? }
 
-pub data Meter { total: Exposure = Exposure {}, latest: Reading? = none }
+// A sensor is `failed` if a minute's last reading was empty, and `recovered` if only an earlier one
+// was.
+pub type Sensor = working | failed | recovered
+
+// What a room's readings in one minute come to. `costliest` is none if they were all empty.
+pub data Summary { taken_at: Minute, sensor: Sensor = :working, costliest: Celsius? = none }
+
+pub data Meter { total: Exposure = Exposure {}, latest: Summary? = none }
 
 pub spec fn Meter.is_possible_at(self, now: Minute, policy: Policy) -> Bool {
   @total.is_fair(policy)
     and @total.counted() <= now - first_minute
-    and if @latest is some(reading) { reading.taken_at <= now }
+    and if @latest is some(latest) { latest.taken_at <= now }
 }
 
 // The temperature that a minute is charged by, if no further reading comes.
 pub spec fn Meter.temperature_in(self, policy: Policy, minute: Int) -> Celsius? {
-  reading = @latest else return none
-  if minute < reading.taken_at + policy.reading_lasts_minutes { reading.temperature } else { none }
+  latest = @latest else return none
+  if latest.sensor == :failed { return none }
+  if latest.sensor == :recovered and minute <= latest.taken_at { return none }
+  if minute < latest.taken_at + policy.reading_lasts_minutes { latest.costliest } else { none }
 }
 
 // The cost of `from..to`, added up a minute at a time, in the smallest units of Points.
@@ -73,33 +82,53 @@ pub spec fn Meter.missing(self, policy: Policy, from: Int, to: Int) -> Int {
 internal fn Meter.temperature(self, policy: Policy, now: Minute) -> Celsius? {
   claim result == @temperature_in(policy, now)
 
-  reading = try @latest
-  if now - reading.taken_at < policy.reading_lasts_minutes { reading.temperature } else { none }
+  latest = try @latest
+  age = now - latest.taken_at
+  is_believed = latest.sensor == :working or (latest.sensor == :recovered and age > 0)
+  if is_believed and age < policy.reading_lasts_minutes { latest.costliest } else { none }
 }
 
-// The reading now stands, unless one from the same minute already did and costs at least as much.
-// If either of the two is missing, so is the minute's temperature.
+// The reading is summed up with those of the same minute, and earlier minutes no longer count.
 pub spec fn Meter.has_recorded(self, policy: Policy, reading: Reading, before: Meter) -> Bool {
   latest = @latest else return false
-  earlier = before.latest else return latest == reading
-  if earlier.taken_at != reading.taken_at { return latest == reading }
-  (latest == reading or latest == earlier)
-    and policy.rate_at(latest.temperature) >= policy.rate_at(reading.temperature)
-    and policy.rate_at(latest.temperature) >= policy.rate_at(earlier.temperature)
-    and (latest.temperature is none) == (reading.temperature is none or earlier.temperature is none)
+  earlier = if before.latest is some(same) and same.taken_at == reading.taken_at {
+    same
+  } else {
+    Summary { taken_at: reading.taken_at }
+  }
+
+  is_outdone = earlier.costliest is not none
+    and policy.rate_at(earlier.costliest) > policy.rate_at(reading.temperature)
+  latest.taken_at == reading.taken_at
+    and (latest.sensor == :failed) == (reading.temperature is none)
+    and (latest.sensor == :working)
+      == (reading.temperature is not none and earlier.sensor == :working)
+    and latest.costliest
+      == if reading.temperature is none or is_outdone {
+        earlier.costliest
+      } else {
+        reading.temperature
+      }
 }
 
-// Of two readings in one minute, the costlier one stands, and a missing one wins a tie.
+// Of two temperatures in one minute, the costlier is kept, or the later if they cost the same. An
+// empty reading between them doesn't change that.
 internal fn Meter.record(edit self, policy: Policy, reading: Reading) {
   claim @total == old @total
   claim @has_recorded(policy, reading, before: old self)
 
-  if @latest is some(earlier) and earlier.taken_at == reading.taken_at {
-    if earlier.temperature is none { return }
-    if policy.rate_at(earlier.temperature) > policy.rate_at(reading.temperature) { return }
+  var summary = Summary { taken_at: reading.taken_at }
+  if @latest is some(earlier) and earlier.taken_at == reading.taken_at { summary = earlier }
+  if reading.temperature is some(celsius) {
+    if summary.sensor == :failed { summary.sensor = :recovered }
+    if summary.costliest is none or policy.rate_at(celsius) >= policy.rate_at(summary.costliest) {
+      summary.costliest = celsius
+    }
+  } else {
+    summary.sensor = :failed
   }
 
-  @latest = reading
+  @latest = summary
 }
 
 // Charges the minutes of `from..to`.
@@ -114,14 +143,16 @@ internal fn Meter.run(edit self, policy: Policy, from: Minute, to: Minute) {
   claim @total.points >= old @total.points
   claim @total.is_fair_since(old @total, policy)
 
-  var measured = 0, rate: Rate = 0
-  if @latest is some(reading) and reading.temperature is some(celsius) {
-    measured = (policy.reading_lasts_minutes - (from - reading.taken_at)).clamp(0, to - from)
+  // The measured minutes are one stretch, which begins at `start`.
+  var start: Int = from, measured = 0, rate: Rate = 0
+  if @latest is some(latest) and latest.sensor != :failed and latest.costliest is some(celsius) {
+    if latest.sensor == :recovered { start = (latest.taken_at + 1).clamp(from, to) }
+    measured = (policy.reading_lasts_minutes - (start - latest.taken_at)).clamp(0, to - start)
     rate = policy.rate_at(celsius)
   }
 
   missing = to - from - measured
-  proof sum_of_two_stretches(self, policy, from, to, measured, rate)
+  proof sum_of_stretches(self, policy, from, to, start, measured, rate)
   @total = @total.plus(Exposure {
     points: rate * measured + policy.cautious_rate * missing,
     measured_minutes: measured,
@@ -129,29 +160,40 @@ internal fn Meter.run(edit self, policy: Policy, from: Minute, to: Minute) {
   })
 }
 
-// Adding up minute by minute gives the same as multiplying, for a measured stretch that's followed
-// by a missing one.
-proof fn sum_of_two_stretches(
+// Adding up minute by minute gives the same as multiplying, for a measured stretch that has missing
+// ones on either side.
+proof fn sum_of_stretches(
   meter: Meter,
   policy: Policy,
   from: Int,
   to: Int,
+  start: Int,
   measured: Int,
   rate: Rate,
 ) {
-  require 0 <= measured <= to - from
-  require every minute in from..from + measured {
+  require from <= start <= start + measured <= to
+  require every minute in from..start { meter.temperature_in(policy, minute) is none }
+  require every minute in start..start + measured {
     meter.temperature_in(policy, minute) is not none
       and policy.rate_at(meter.temperature_in(policy, minute)) == rate
   }
 
-  require every minute in from + measured..to { meter.temperature_in(policy, minute) is none }
+  require every minute in start + measured..to { meter.temperature_in(policy, minute) is none }
   decreases to - from
   claim meter.cost(policy, from, to)
     == rate.units * measured + policy.cautious_rate.units * (to - from - measured)
   claim meter.missing(policy, from, to) == to - from - measured
 
   if from < to {
-    sum_of_two_stretches(meter, policy, from, to - 1, min(measured, to - 1 - from), rate)
+    earlier_start = min(start, to - 1)
+    sum_of_stretches(
+      meter,
+      policy,
+      from,
+      to - 1,
+      earlier_start,
+      min(measured, to - 1 - earlier_start),
+      rate,
+    )
   }
 }

@@ -22,13 +22,24 @@ test "a reading lasts as long as the policy says" {
 test "the costlier of two readings in a minute stands, in either order" {
   expect total_after([4, 10], 5).points == 10
   expect total_after([10, 4], 5).points == 10
-  expect total_after([none, 4], 5).points == 15
-  expect total_after([4, none], 5).points == 15
 }
 
-test "a missing reading wins a tie, in either order" {
-  expect total_after([none, 25], 5) == Exposure { points: 15, missing_minutes: 5 }
+test "a room stays missing if its minute's last reading is empty" {
+  expect total_after([4, none], 5) == Exposure { points: 15, missing_minutes: 5 }
   expect total_after([25, none], 5) == Exposure { points: 15, missing_minutes: 5 }
+  expect total_after([none, 4, none], 5) == Exposure { points: 15, missing_minutes: 5 }
+}
+
+test "a sensor that recovers is believed from the next minute, until its readings run out" {
+  expect total_after([none, 4], 0) == Exposure {}
+  expect total_after([none, 4], 1) == Exposure { points: 3, missing_minutes: 1 }
+  expect total_after([none, 4], 5)
+    == Exposure { points: 7, measured_minutes: 4, missing_minutes: 1 }
+  expect total_after([none, 4], 31)
+    == Exposure { points: 35, measured_minutes: 29, missing_minutes: 2 }
+  expect total_after([10, none, 4], 5).points == 11
+  expect total_after([none, 25], 5)
+    == Exposure { points: 15, measured_minutes: 4, missing_minutes: 1 }
 }
 
 test "ten thousand years at the highest rate don't overflow" {

@@ -1,6 +1,6 @@
 // Laws about several calls. This file is only here for its proofs, so users can't import it.
 import ./gradeclock { Factory }
-import ./meter { Minute }
+import ./meter { Minute, Summary }
 import ./policy { Celsius, Policy }
 
 // No temperature costs more than the one at `position`, and none after it costs as much.
@@ -14,6 +14,19 @@ spec fn is_last_costliest(policy: Policy, given: [Celsius?], position: Int) -> B
         policy.rate_at(given[i]) <= policy.rate_at(celsius)
       }
   }
+}
+
+spec fn sums_up(summary: Summary, policy: Policy, given: [Celsius?]) -> Bool {
+  last = given.last() else return false
+  (summary.sensor == :failed) == (last is none)
+    and (summary.sensor == :working) == not given.has(none)
+    and if summary.costliest is none {
+      every each in given { each is none }
+    } else {
+      any i in 0..given.size {
+        given[i] == summary.costliest and is_last_costliest(policy, given, i)
+      }
+    }
 }
 
 // Tells a factory of all of a room's readings for the present minute, whatever came in earlier
@@ -49,7 +62,15 @@ pub fn temperature_after(
   }
 
   name = ship.policy.rooms[room].name
-  for temperature in given {
+  for i, temperature in given {
+    invariant if i == 0 {
+      ship.meters[room] == (old ship.meters)[room]
+    } else {
+      ship.meters[room].latest is some(latest)
+        and latest.taken_at == ship.now
+        and sums_up(latest, ship.policy, given[..i])
+    }
+
     ship.record_temperature(name, temperature) catch _ { panic("the room is the policy's") }
   }
 
