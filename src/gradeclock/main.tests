@@ -242,3 +242,27 @@ test "a minute's last reading says if the sensor is back, and its costliest stan
     expect last_line(run_hold(hold_log(["06:00:00,-26", "06:00:00,"]))) == failed
   })
 }
+
+test "a temperature may begin with a typographic minus" with scenarios {
+  log = each(
+    "time;room;celsius\n2027-01-05T06:00:00Z;hold;−26,5\n",
+    "time,room,celsius\n2027-01-05T06:00:00Z,hold,−26.5\n",
+  )
+  with_demo(() => {
+    expect last_line(run_hold(log)) == "H1 haul hold -26.5 Superior 0.09 240 166d14h31m H1 1h30m 0m"
+  })
+}
+
+test "a typographic minus doesn't make a bad temperature good" with scenarios {
+  not_a_number = "must be a number with at most 4 decimal places"
+  (cell, problem) = each(
+    ("−300", "can't be below absolute zero"),
+    ("−−26", not_a_number),
+    ("−-26", not_a_number),
+    ("−", not_a_number),
+  )
+  with_demo(() => {
+    expect run_hold(hold_log(["05:00:00,-26", "06:00:00,{cell}"]))
+      == refusal("temperatures.csv: celsius: {problem}, on line 3")
+  })
+}
