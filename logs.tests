@@ -113,3 +113,48 @@ test "a note's punctuation never changes how its log is split" {
   entries = read_temperatures(text)
   expect entries.size == 2 and entries.all(entry => entry.event == :reading("deck", 5))
 }
+
+// A log's entries, or the words that refuse it.
+type Outcome = read(List<Entry>) | refused(Text)
+
+// The room's name and the note have a minus of their own, and the note has two lines.
+fn outcome_of(cell: Str, column: Size, separator: csv.Separator) -> Outcome {
+  var text = ""
+  var header: List<Text> = ["time", "room", "note"]
+  var row: List<Text> = [noon, "−1", "−2\n\"is\""]
+  header.insert(column, " celsius ")
+  row.insert(column, cell)
+  for cells in [header, row, row] { csv.add_exact_row(edit text, cells, separator) }
+  :read(read_temperatures(text) catch e { return :refused("{e}") })
+}
+
+table Piece | text: Str {
+  digits    | "26"
+  zero      | "0"
+  point     | "."
+  comma     | ","
+  exponent  | "e"
+  hyphen    | "-"
+  minus     | "−"
+  space     | " "
+  quote     | "\""
+  line_end  | "\n"
+}
+
+test "a leading minus means just what a hyphen does" (pieces: List<Piece>, column: u8, choice: u8) {
+  (position, separator) = (column % 4, separators[choice % 4])
+  for length in 0..=pieces.size {
+    rest = pieces[..length].map(piece => piece.text).join("")
+    for indent in ["", " ", "\t "] {
+      expect outcome_of("{indent}−{rest}", position, separator)
+        == outcome_of("{indent}-{rest}", position, separator)
+    }
+  }
+}
+
+test "a minus anywhere else is left alone" {
+  expect outcome_of("−26", each(0..=3), each(separators)) is :read(entries)
+    and entries.map(entry => entry.event) == [:reading("−1", -26), :reading("−1", -26)]
+  expect outcome_of(each("26−", "1e−1", "−1e−1", "-−26"), 0, ',') is :refused(_)
+  expect event_in("haul,−H1,−deck,,") == :haul("−H1", "−deck")
+}

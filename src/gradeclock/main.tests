@@ -214,7 +214,7 @@ fn run_hold(temperatures: [u8], at: Str = "07:30:00") -> CommandResult {
 }
 
 fn last_line(ran: CommandResult) -> Text {
-  without_padding(ran.stdout.lines().last() else panic("there's no report: {ran.stderr}"))
+  without_padding(ran.stdout.lines().last() else panic("there's no report"))
 }
 
 test "a sensor that recovers within its minute costs only that minute" with scenarios {

@@ -231,11 +231,12 @@ fn write_log(edit rng: Rng, header: Str, rows: [Row]) -> Text {
   for row in rows { text += "{in_any_zone(edit rng, row.ms)},{row.cells}\n" }
   if rng.chance(0.5) { return text }
 
-  // A Norwegian spreadsheet has decimal commas, though not in a time.
+  // A Norwegian spreadsheet has decimal commas and may have U+2212, though not in a time.
+  minus = pick(edit rng, ["-", "−"])
   text.lines()
     .map(line => {
       (time, cells) = line.cut(',')
-      "{time};{(cells else "").replace(",", ";").replace(".", ",")}\r\n"
+      "{time};{(cells else "").replace(",", ";").replace(".", ",").replace("-", minus)}\r\n"
     })
     .join("")
 }
