@@ -47,7 +47,7 @@ An empty `celsius` means that the sensor has failed, and that minute is missing.
 
 `all_of` lists the lots that are used up, separated by spaces. What's left of a lot in `part_of` stays where it is, and keeps spending.
 
-Times need seconds and an offset, so that a clock change can't repeat an hour. Rows may be in any order, and those with the same time apply from the top. A log may also use semicolons with decimal commas, as a Norwegian spreadsheet does.
+Times need seconds and an offset, so that a clock change can't repeat an hour. Rows may be in any order, and those with the same time apply from the top. A log may also use semicolons with decimal commas, as a Norwegian spreadsheet does. With any separator, a `celsius` may begin with a typographic minus (−, U+2212) in place of a hyphen. The report prints a hyphen.
 
 ## The library
 

@@ -100,6 +100,31 @@ fn hides_a_row(cells: [Text], separator: csv.Separator) -> Bool {
   false
 }
 
+// Norwegian number formats write a minus as U+2212. Returns the cell with a hyphen instead, or none
+// if it doesn't begin with one.
+fn with_hyphen(cell: Str) -> Text? {
+  (indent, rest) = cell.cut_text("\u{2212}")
+  number = try rest
+  if indent.is_blank() { "{indent}-{number}" } else { none }
+}
+
+// Decodes the reader's row as if one cell held `new_cell`. A reader's cells can't be changed, so
+// the row is written out and read again.
+fn decode_changed<Row: csv.Csv + Owned>(
+  reader: csv.Reader,
+  column: Size,
+  new_cell: Str,
+  options: csv.RecordOptions,
+) -> Row {
+  var cells = copy reader.row, text = ""
+  cells[column] = new_cell
+  csv.add_exact_row(edit text, reader.names, ',')
+  csv.add_exact_row(edit text, cells, ',')
+  var changed = csv.named_reader(text, ',')
+  _ = changed.next()
+  changed.decode<Row>(options) catch e { fail csv.RecordError { ..e, line: reader.line } }
+}
+
 fn read_entries<Row: csv.Csv + Owned>(
   text: Str,
   event_of: fn(Row) -> Event fails Problem,
@@ -114,14 +139,19 @@ fn read_entries<Row: csv.Csv + Owned>(
     fail BadRow { line: reader.line, problem: :hides_a_row }
   }
 
+  celsius_column = reader.names.find_where(name => name.trim() == "celsius")
   while reader.next() {
     if reader.row.all(cell => cell.is_blank()) { continue }
     line = reader.line
     if hides_a_row(reader.row, separator) { fail BadRow { line, problem: :hides_a_row } }
     time = reader.decode<Timed>(options).time
-    event = event_of(reader.decode<Row>(options)) catch Problem(problem) {
-      fail BadRow { line, problem }
+    row = if celsius_column is some(column) and with_hyphen(reader.row[column]) is some(cell) {
+      decode_changed<Row>(reader, column, cell, options)
+    } else {
+      reader.decode<Row>(options)
     }
+
+    event = event_of(row) catch Problem(problem) { fail BadRow { line, problem } }
 
     entries.push(Entry { line, time, event })
   }
