@@ -266,3 +266,47 @@ test "a typographic minus doesn't make a bad temperature good" with scenarios {
       == refusal("temperatures.csv: celsius: {problem}, on line 3")
   })
 }
+
+// Windows-1252's characters from 0x80 to 0x9f, as Windows reads them. Its others are Latin-1's.
+const windows_extras = "€\u{81}‚ƒ„…†‡ˆ‰Š‹Œ\u{8d}Ž\u{8f}\u{90}‘’“”•–—˜™š›œ\u{9d}žŸ"
+
+type Encoding = utf8 | windows_1252
+
+fn saved_as(encoding: Encoding, text: Str) -> List<u8> {
+  if encoding == :utf8 { return copy text.bytes }
+  extras = windows_extras.char_list()
+  text.char_list().map(char => u8(extras.find(char).map(i => 0x80 + i) else Int(char)))
+}
+
+test "either log may be in Windows-1252" with scenarios {
+  handling = "time;action;lot;room;all_of;part_of\r\n2027-01-05T06:00:00Z;haul;Blå1;kjølerom;;\r\n"
+  temperatures = "time;room;celsius;note\r\n2027-01-05T06:00:00Z;kjølerom;-26,5;dør åpen\r\n"
+  expected = """
+    Grades at 2027-01-05T07:30:00Z
+
+    Waiting to be frozen: 0 lots
+
+    In the freezers and the hold: 1 lot
+    Lot   Kind  Room         °C  Grade     Spent  Limit    Drops in  Haul  Counted  Missing
+    Blå1  haul  kjølerom  -26.5  Superior   0.09    240  166d14h31m  Blå1    1h30m       0m
+
+    """
+  with_demo(() => {
+    write_file("policy.json", demo_policy.replace(`"name": "hold"`, `"name": "kjølerom"`))
+    write_file("handling.csv", saved_as(each(Encoding.all), handling))
+    write_file("temperatures.csv", saved_as(each(Encoding.all), temperatures))
+    expect run_command("{files} --at 2027-01-05T07:30:00Z") == CommandResult { stdout: expected }
+  })
+}
+
+test "a mistake in a Windows-1252 log names its line and its lot" with scenarios {
+  handling = """
+    time,action,lot,room,all_of,part_of
+    2027-01-05T06:00:00Z,haul,Blå1,deck,,
+    2027-01-05T06:10:00Z,move,Blå2,hold,,
+    """
+  with_demo(() => {
+    write_file("handling.csv", saved_as(:windows_1252, handling))
+    expect run_demo() == refusal("handling.csv: line 3: there's no lot called Blå2 at that time")
+  })
+}
