@@ -310,3 +310,29 @@ test "a mistake in a Windows-1252 log names its line and its lot" with scenarios
     expect run_demo() == refusal("handling.csv: line 3: there's no lot called Blå2 at that time")
   })
 }
+
+test "every character of Windows-1252 is read as it is in UTF-8" with scenarios {
+  // The bytes of the first name would be å in UTF-8, but the whole file decides.
+  characters = windows_extras.char_list() + List.filled_by(0x60, i => Char(u8(0xa0 + i)))
+  names = ["Ã¥"] + characters.map(char => "H{char}")
+  handling = "time,action,lot,room,all_of,part_of\n"
+    + names.map(name => "2027-01-05T06:00:00Z,haul,{name},deck,,\n").join("")
+  with_demo(() => {
+    write_file("handling.csv", handling)
+    expected = run_demo()
+    expect expected.stdout.contains("Waiting to be frozen: 129 lots")
+    write_file("handling.csv", saved_as(:windows_1252, handling))
+    expect run_demo() == expected
+  })
+}
+
+test "a log in UTF-16, or a policy in Windows-1252, is refused" with scenarios {
+  with_demo(() => {
+    mark: List<u8> = [0xff, 0xfe]
+    write_file("handling.csv", mark + demo_handling.bytes.flat_map(byte => [byte, 0]))
+    ran = run_demo()
+    expect ran.exit_code == 1 and ran.stderr.starts_with("gradeclock: handling.csv: ")
+    write_file("policy.json", saved_as(:windows_1252, demo_policy.replace("Standard", "Første")))
+    expect run_demo() == refusal("policy.json: it isn't UTF-8 text")
+  })
+}
