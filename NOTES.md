@@ -12,7 +12,7 @@ None.
 6. The waiting fish that will drop a grade first is listed first, and no waiting fish is left off the list or listed twice.
 7. No row of a log is left out without a word.
 8. A minute in which the sensor failed is charged at the cautious rate, and a cold reading never hides a costlier temperature from the same minute.
-9. A log gives the same report with either minus.
+9. A log gives the same report in either encoding, and with either minus.
 
 ## Other rules
 - A report follows from the files that it's given. A late or corrected row may change a grade either way, and the command saves nothing. "Never decreases" is about time passing on the same records.
@@ -32,6 +32,7 @@ None.
 - A log needs all of its columns, even if it has no rows. Other columns are ignored, and a row with too many or too few cells is refused.
 - A log's header decides its separator, which may also be a tab or a bar. Only semicolons go with decimal commas, and they need them.
 - U+2212 is a minus only at the start of a `celsius`. Anywhere else, such as in a name, it's left as it is.
+- The five bytes that Windows-1252 leaves undefined are read as Windows reads them, as the control characters with the same numbers.
 - A quoted cell may have several lines. But if one of them has a time next to a separator, the log is refused, since two stray quotes have probably swallowed a row.
 - Rows dated after the report's time must be well formed, but aren't applied. The command says how many there were.
 - The report's heading gives its time in UTC.

@@ -49,6 +49,8 @@ An empty `celsius` means that the sensor has failed, and that minute is missing.
 
 Times need seconds and an offset, so that a clock change can't repeat an hour. Rows may be in any order, and those with the same time apply from the top. A log may also use semicolons with decimal commas, as a Norwegian spreadsheet does. With any separator, a `celsius` may begin with a typographic minus (−, U+2212) in place of a hyphen. The report prints a hyphen.
 
+Each log is read as UTF-8 if the whole file is valid UTF-8, and otherwise as Windows-1252, which a spreadsheet on Windows saves. No other encoding is read. The policy and the report are always UTF-8.
+
 ## The library
 
 Add this folder to your own project with `stet add DIR trawler/gradeclock`. The library reads no file or clock. `logs`, `journal.replay` and `report.render` do the command's work. To follow a live feed, tell a `Factory` what happens:

@@ -1,4 +1,5 @@
 // The command, which reads the foreman's three files and prints the report.
+import charset
 import cli
 import io
 import system
@@ -25,13 +26,31 @@ data BadInput { message: Text }
 
 fn bad_input(file: cli.File, problem: Str) -> BadInput { BadInput { message: "{file}: {problem}" } }
 
-fn read(file: cli.File) -> Text {
+fn read_policy(file: cli.File) -> Text {
   io.read_text(file.path()) catch e { fail BadInput { message: "{e.unquoted()}" } }
+}
+
+// Windows-1252 leaves five bytes undefined. As on Windows, each is the control character with its
+// number, so that names that differ in a file never become the same.
+fn windows_character(byte: u8) -> Text {
+  charset.table_for(:windows_1252).decode_strict([byte]) catch _ { Text.from_latin1([byte]) }
+}
+
+const windows_characters: List<Text> = List.filled_by(256, byte => windows_character(u8(byte)))
+
+// A log that isn't all valid UTF-8 is taken to be Windows-1252, which a spreadsheet on Windows
+// saves.
+fn read_log(file: cli.File) -> Text {
+  bytes = io.read(file.path()) catch e { fail BadInput { message: "{e.unquoted()}" } }
+  if bytes.utf8() is some(text) { return text }
+  var text = ""
+  for byte in bytes { text.add(windows_characters[byte]) }
+  text
 }
 
 fn make_report(options: Options) -> Text {
   (policy_text, handling_text, temperature_text) =
-    (read(options.policy), read(options.handling), read(options.temperatures))
+    (read_policy(options.policy), read_log(options.handling), read_log(options.temperatures))
   policy = Policy.parse(policy_text) catch e { fail bad_input(options.policy, "{e}") }
   var entries = logs.read_temperatures(temperature_text) catch e {
     fail bad_input(options.temperatures, "{e}")
