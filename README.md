@@ -97,7 +97,7 @@ These hold for every policy. **Of a `Factory`,** for every call that returns:
 
 The proofs start at the parsed rows and stop at the standings. Reading the files and the options, handing them to the library, and the printed text are only tested. So is the absence of panics in reading, and in a `Factory` that you call yourself.
 
-The tests run the whole command on generated policies and trips, with shuffled rows, seconds and mixed offsets. They compare each report with a minute-by-minute model's, and later reports with earlier ones. They also try damaged files, stray quotes in a column of notes, a full disk, a six-week trip with 600,000 readings, and adding the library to another project.
+The tests run the whole command on generated policies and trips, with shuffled rows, seconds and mixed offsets. They compare each report with a minute-by-minute model's, and later reports with earlier ones. They also try damaged files, stray quotes in a column of notes, either minus, every character of Windows-1252, a full disk, a six-week trip with 600,000 readings, and adding the library to another project.
 
 A policy's own rules are checked at run time, when it's read or built.
 

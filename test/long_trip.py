@@ -17,6 +17,11 @@ def stamp(minute):
     return (datetime(2027, 1, 1, tzinfo=timezone.utc) + timedelta(minutes=minute)).isoformat()
 
 
+def run():
+    command = [os.environ["PROGRAM"], "policy.json", "handling.csv", "temperatures.csv"]
+    return subprocess.check_output(command + ["--all", "--at", stamp(END)], encoding="utf-8", timeout=60)
+
+
 folder = tempfile.TemporaryDirectory()  # This is removed when the script ends.
 os.chdir(folder.name)
 
@@ -46,8 +51,7 @@ with open("handling.csv", "w") as file:
         file.write(f"{stamp(start + 40)},finish,H{hour},,,\n")
         file.write(f"{stamp(start + 220)},pallet,P{hour},hold,{' '.join(blocks)},\n")
 
-command = [os.environ["PROGRAM"], "policy.json", "handling.csv", "temperatures.csv"]
-report = subprocess.check_output(command + ["--all", "--at", stamp(END)], encoding="utf-8", timeout=60)
+report = run()
 assert "Waiting to be frozen: 0 lots" in report
 assert sum(" block " in line for line in report.splitlines()) == HOURS * 40
 
@@ -59,3 +63,12 @@ for lot, _, _, _, grade, spent, *_, missing in pallets:
     assert round(float(spent) * 1000) == thousandths, (lot, spent)
     assert grade == ("A" if thousandths <= 60_000 else "B"), (lot, grade)
     assert missing == "0m", (lot, missing)
+
+# The readings give the same report as a Norwegian spreadsheet saves them.
+with open("temperatures.csv") as file:
+    norwegian = file.read().replace(",", ";").replace("\n", ";dør åpen\r\n")
+
+for saved in [norwegian.encode("cp1252"), norwegian.replace(";-", ";\u2212").encode("utf-8")]:
+    with open("temperatures.csv", "wb") as file:
+        file.write(saved)
+    assert run() == report
