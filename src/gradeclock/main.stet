@@ -1,5 +1,4 @@
 // The command, which reads the foreman's three files and prints the report.
-import charset
 import cli
 import io
 import system
@@ -30,22 +29,26 @@ fn read_policy(file: cli.File) -> Text {
   io.read_text(file.path()) catch e { fail BadInput { message: "{e.unquoted()}" } }
 }
 
-// Windows-1252 leaves five bytes undefined. As on Windows, each is the control character with its
-// number, so that names that differ in a file never become the same.
-fn windows_character(byte: u8) -> Text {
-  charset.table_for(:windows_1252).decode_strict([byte]) catch _ { Text.from_latin1([byte]) }
-}
+// Windows-1252 is Latin-1, apart from the bytes 0x80 to 0x9f. As on Windows, the five that it
+// leaves undefined are control characters, so that names that differ in a file never become the
+// same.
+const from_0x80: List<Char> =
+  "€\u{81}‚ƒ„…†‡ˆ‰Š‹Œ\u{8d}Ž\u{8f}\u{90}‘’“”•–—˜™š›œ\u{9d}žŸ".char_list()
 
-const windows_characters: List<Text> = List.filled_by(256, byte => windows_character(u8(byte)))
+fn from_windows_1252(bytes: [u8]) -> Text {
+  var text = ""
+  for byte in bytes {
+    text.push_char(if byte is 0x80..=0x9f { from_0x80[byte - 0x80] } else { Char(byte) })
+  }
+
+  text
+}
 
 // A log that isn't all valid UTF-8 is taken to be Windows-1252, which a spreadsheet on Windows
 // saves.
 fn read_log(file: cli.File) -> Text {
   bytes = io.read(file.path()) catch e { fail BadInput { message: "{e.unquoted()}" } }
-  if bytes.utf8() is some(text) { return text }
-  var text = ""
-  for byte in bytes { text.add(windows_characters[byte]) }
-  text
+  if bytes.utf8() is some(text) { text } else { from_windows_1252(bytes) }
 }
 
 fn make_report(options: Options) -> Text {
