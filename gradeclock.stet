@@ -209,6 +209,7 @@ pub fn Factory.advance(edit self, to: Minute) fails Refusal {
   }
 
   if to < @now { fail Refusal.in_the_past }
+  if to == @now { return }
   for edit meter in @meters { meter.run(@policy, @now, to) }
   @now = to
 }
