@@ -13,6 +13,8 @@ None.
 7. No row of a log is left out without a word.
 8. A minute in which the sensor failed is charged at the cautious rate, and a cold reading never hides a costlier temperature from the same minute.
 9. A log gives the same report in either encoding, and with either minus.
+10. A history agrees exactly with the report. Its stays follow each other without a gap or an overlap, their points, minutes and missing minutes add up to the lot's, and it lists just the grades that the lot has lost.
+11. A trace leaves out no lot that the fish reached, and names none that it didn't. Another lot is made from a haul exactly when that haul went into it, with `--all`.
 
 ## Other rules
 - A report follows from the files that it's given. A late or corrected row may change a grade either way, and the command saves nothing. "Never decreases" is about time passing on the same records.
@@ -35,4 +37,8 @@ None.
 - The five bytes that Windows-1252 leaves undefined are read as Windows reads them, as the control characters with the same numbers.
 - A quoted cell may have several lines. But if one of them has a time next to a separator, the log is refused, since two stray quotes have probably swallowed a row.
 - Rows dated after the report's time must be well formed, but aren't applied. The command says how many there were.
-- The report's heading gives its time in UTC.
+- The report's heading gives its time in UTC, and so does every time in a history.
+- A history's path follows the ingredient that the exposure came from, with ties as above. So adding worse fish to a lot replaces its earlier path.
+- A visit that was charged no minute has no row in a path, and doesn't split a stay. Nor does a move to the same room, or an add after which the lot keeps its own exposure.
+- Fish only travels forward. What's added to a bin after a block was taken from it isn't in that block, even if both rows have the same time.
+- Fish may come back to a lot that it once left, but no lot is listed as having gone into itself.
