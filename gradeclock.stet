@@ -13,6 +13,9 @@ pub type Product = Kind where it != :haul
 // A lot that goes into a mix. Unless it's used up, the rest of it stays where it is.
 pub data Ingredient { lot: Text, is_used_up: Bool }
 
+// One repack or add, in which `lot` received fish from each of `sources`.
+pub data Mix { lot: Text, sources: List<Text> }
+
 // `room` is a position in the policy's rooms.
 pub data Stay { room: Size, meter_on_entry: Exposure }
 pub type Place = aboard(Stay) | finished(at: Minute)
@@ -52,6 +55,7 @@ pub type Factory {
   pub readonly now: Minute,
   pub readonly lots: Map<Text, Lot>,
   pub readonly meters: List<Meter>,
+  pub readonly mixes: List<Mix> = [],  // These are in the order that they happened.
 }
   claim @meters.size == @policy.rooms.size
   // Every minute since hauling is counted exactly once.

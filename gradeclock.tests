@@ -1,4 +1,4 @@
-import ./samples { sample_factory }
+import ./samples { all_of, part_of, sample_factory }
 
 test "a haul pays for each room on its path, from the minute that it's hauled" {
   var ship = sample_factory()
@@ -53,9 +53,6 @@ test "what can't have happened is refused" {
   expect ship.move("H1", "galley") fails :unknown_room("galley")
   expect ship.record_temperature("galley", 20) fails :unknown_room("galley")
 }
-
-fn all_of(lot: Str) -> Ingredient { Ingredient { lot, is_used_up: true } }
-fn part_of(lot: Str) -> Ingredient { Ingredient { lot, is_used_up: false } }
 
 // At minute 20, the older haul has spent 20 in the bin, and the newer one 30 on deck.
 fn two_hauls() -> Factory {

@@ -122,6 +122,10 @@ pub spec fn Factory.has_used_up(self, ingredients: [Ingredient], before: Factory
   }
 }
 
+fn Mix.of(lot: Str, ingredients: [Ingredient]) -> Mix {
+  Mix { lot, sources: ingredients.map(each => each.lot) }
+}
+
 // Makes a new batch, block or pallet out of other lots.
 pub fn Factory.repack(edit self, name: Str, product: Product, room: Str, ingredients: [Ingredient])
     fails Refusal {
@@ -166,6 +170,7 @@ pub fn Factory.repack(edit self, name: Str, product: Product, room: Str, ingredi
   mix = @heir_of(@worst_of(ingredients), product, position)
   @use_up(ingredients)
   @lots[name] = mix
+  @mixes.push(Mix.of(name, ingredients))
 }
 
 // Adds fish to a lot that already exists, such as a pallet that's being filled.
@@ -215,4 +220,5 @@ pub fn Factory.add(edit self, name: Str, ingredients: [Ingredient]) fails Refusa
   mix = @heir_of(source, lot.kind, stay.room)
   @use_up(ingredients)
   @lots[name] = mix
+  @mixes.push(Mix.of(name, ingredients))
 }

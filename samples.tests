@@ -1,5 +1,5 @@
 // What the tests of several modules share.
-import ./gradeclock { Factory }
+import ./gradeclock { Factory, Ingredient }
 import ./policy { Policy }
 
 pub const policy_json = """
@@ -34,3 +34,6 @@ pub fn sample_factory() -> Factory {
   ship.record_temperature("hold", -32)
   ship
 }
+
+pub fn all_of(lot: Str) -> Ingredient { Ingredient { lot, is_used_up: true } }
+pub fn part_of(lot: Str) -> Ingredient { Ingredient { lot, is_used_up: false } }
