@@ -54,7 +54,11 @@ pub type Sensor = working | failed | recovered
 // What a room's readings in one minute come to. `costliest` is none if they were all empty.
 pub data Summary { taken_at: Minute, sensor: Sensor = :working, costliest: Celsius? = none }
 
-pub data Meter { total: Exposure = Exposure {}, latest: Summary? = none }
+// The minutes of `from..to`, which were all charged by one temperature, or were all missing.
+pub data Spell { from: Minute, to: Minute, temperature: Celsius? = none }
+
+// `spells` covers the minutes that the meter has run for, in order.
+pub data Meter { total: Exposure = Exposure {}, latest: Summary? = none, spells: List<Spell> = [] }
 
 pub spec fn Meter.is_possible_at(self, now: Minute, policy: Policy) -> Bool {
   @total.is_fair(policy)
@@ -158,6 +162,62 @@ internal fn Meter.run(edit self, policy: Policy, from: Minute, to: Minute) {
     measured_minutes: measured,
     missing_minutes: missing,
   })
+
+  add_spell(edit @spells, Spell { from, to: start })
+  add_spell(edit @spells, Spell {
+    from: start,
+    to: start + measured,
+    temperature: @latest?.costliest,
+  })
+
+  add_spell(edit @spells, Spell { from: start + measured, to })
+}
+
+// A spell that goes on is lengthened, so a room's list grows only when its temperature changes.
+fn add_spell(edit spells: List<Spell>, spell: Spell) {
+  if spell.from == spell.to { return }
+  if spells.last() is some(last) and last.temperature == spell.temperature {
+    spells[spells.size - 1].to = spell.to
+  } else {
+    spells.push(spell)
+  }
+}
+
+// The spells that the minutes of `from..to` were charged in, cut to fit.
+fn Meter.spells_in(self, from: Minute, to: Minute) -> List<Spell> {
+  later = @spells[@spells.partition_point(spell => spell.to <= from)..]
+  later[..later.partition_point(spell => max(spell.from, from) < to)].map(spell => Spell {
+    ..spell,
+    from: max(spell.from, from),
+    to: min(spell.to, to),
+  })
+}
+
+// The highest temperature that a minute of `from..to` was charged by, or none if none had one.
+internal fn Meter.warmest(self, from: Minute, to: Minute) -> Celsius? {
+  @spells_in(from, to).filter_map(spell => spell.temperature).max()
+}
+
+// The first whole minute at which the time since `from` had cost more than `allowance`, or none if
+// it still hadn't at `to`.
+internal fn Meter.overspent_at(
+  self,
+  policy: Policy,
+  from: Minute,
+  to: Minute,
+  allowance: Points,
+) -> Minute? {
+  require allowance >= 0
+
+  var left = allowance
+  for spell in @spells_in(from, to) {
+    rate = policy.rate_at(spell.temperature)
+    cost = rate * (spell.to - spell.from)
+    if cost > left { return spell.from + left.units / rate.units + 1 }
+    left -= cost
+  }
+
+  none
 }
 
 // Adding up minute by minute gives the same as multiplying, for a measured stretch that has missing
