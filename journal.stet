@@ -1,7 +1,7 @@
 // Replays a trip's events, which may come from several logs and in any order.
 pub module
 
-part history
+part replays
 
 import time { Timestamp }
 import ./gradeclock { Factory, Ingredient, Origin, Product, Refusal }
