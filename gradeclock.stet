@@ -23,8 +23,14 @@ pub type Place = aboard(Stay) | finished(at: Minute)
 // The haul that a lot's minutes are counted from.
 pub data Origin { haul: Text, hauled_at: Minute }
 
-// `carried` is what the lot had spent when it came to this place.
-pub data Lot { kind: Kind, origin: Origin, carried: Exposure, place: Place }
+// A step on the path of some fish, which came to be in `lot` and `room` having spent `carried`.
+// `previous` is the position of the step before it, or none if the fish had just been hauled. So
+// lots that have a past in common share its steps.
+pub data Arrival { lot: Text, room: Size, at: Minute, carried: Exposure, previous: Size? }
+
+// `carried` is what the lot had spent when it came to this place. `arrival` is the position of its
+// worst fish's latest step, in the factory's arrivals.
+pub data Lot { kind: Kind, origin: Origin, carried: Exposure, place: Place, arrival: Size }
 
 pub type Refusal =
   | in_the_past
@@ -55,6 +61,7 @@ pub type Factory {
   pub readonly now: Minute,
   pub readonly lots: Map<Text, Lot>,
   pub readonly meters: List<Meter>,
+  pub readonly arrivals: List<Arrival> = [],
   pub readonly mixes: List<Mix> = [],  // These are in the order that they happened.
 }
   claim @meters.size == @policy.rooms.size
@@ -157,6 +164,14 @@ fn Factory.find_aboard(self, name: Str) -> (Lot, Stay) {
 
 fn Factory.entering(self, room: Size) -> Place {
   :aboard(Stay { room, meter_on_entry: @meters[room].total })
+}
+
+// Puts a lot in `room` now, with the whole record of `source`, which may be the lot itself.
+fn Factory.carry_on(edit self, name: Str, source: Str, kind: Kind, room: Size) {
+  lot = @lots[source]
+  (carried, arrival) = (@exposure_of(lot), @arrivals.size)
+  @arrivals.push(Arrival { lot: name, room, at: @now, carried, previous: lot.arrival })
+  @lots[name] = Lot { kind, origin: lot.origin, carried, place: @entering(room), arrival }
 }
 
 pub spec fn Factory.has_room(self, name: Str) -> Bool {
@@ -266,9 +281,11 @@ pub fn Factory.haul(edit self, name: Str, room: Str) fails Refusal {
   claim @changes_only(name, before: old self)
 
   if @lots.has(name) { fail Refusal.name_is_taken(name) }
-  place = @entering(@find_room(room))
+  position = @find_room(room)
   origin = Origin { haul: name, hauled_at: @now }
-  @lots[name] = Lot { kind: :haul, origin, carried: Exposure {}, place }
+  (carried, arrival) = (Exposure {}, @arrivals.size)
+  @arrivals.push(Arrival { lot: name, room: position, at: @now, carried, previous: none })
+  @lots[name] = Lot { kind: :haul, origin, carried, place: @entering(position), arrival }
 }
 
 pub fn Factory.move(edit self, name: Str, room: Str) fails Refusal {
@@ -279,8 +296,7 @@ pub fn Factory.move(edit self, name: Str, room: Str) fails Refusal {
   claim @changes_only(name, before: old self)
 
   (lot, _) = @find_aboard(name)
-  place = @entering(@find_room(room))
-  @lots[name] = Lot { ..lot, carried: @exposure_of(lot), place }
+  @carry_on(name, name, lot.kind, @find_room(room))
 }
 
 // Stops the clock for a lot that was landed, discarded or used up.

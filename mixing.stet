@@ -64,12 +64,6 @@ fn Factory.points(self, name: Str) -> Points {
   @exposure_of(@lots[name]).points
 }
 
-// A lot that enters `room` now, with the whole record of `source`.
-fn Factory.heir_of(self, source: Str, kind: Kind, room: Size) -> Lot {
-  lot = @lots[source]
-  Lot { kind, origin: lot.origin, carried: @exposure_of(lot), place: @entering(room) }
-}
-
 fn Factory.use_up(edit self, ingredients: [Ingredient]) {
   proved require @can_mix(ingredients)
   claim succeeds
@@ -167,9 +161,9 @@ pub fn Factory.repack(edit self, name: Str, product: Product, room: Str, ingredi
   if @lots.has(name) { fail Refusal.name_is_taken(name) }
   position = @find_room(room)
   @check_ingredients(ingredients)
-  mix = @heir_of(@worst_of(ingredients), product, position)
+  source = @worst_of(ingredients)
   @use_up(ingredients)
-  @lots[name] = mix
+  @carry_on(name, source, product, position)
   @mixes.push(Mix.of(name, ingredients))
 }
 
@@ -217,8 +211,7 @@ pub fn Factory.add(edit self, name: Str, ingredients: [Ingredient]) fails Refusa
   if ingredients.any(each => each.lot == name) { fail Refusal.named_twice(name) }
   worst = @worst_of(ingredients)
   source: Str = if @points(worst) > @points(name) { worst } else { name }
-  mix = @heir_of(source, lot.kind, stay.room)
   @use_up(ingredients)
-  @lots[name] = mix
+  @carry_on(name, source, lot.kind, stay.room)
   @mixes.push(Mix.of(name, ingredients))
 }
