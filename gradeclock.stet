@@ -55,14 +55,16 @@ pub Refusal is Shown {
   }
 }
 
-// Finished lots are kept, so that a name can't come back with a clean record.
+// Finished lots are kept, so that a name can't come back with a clean record. The arrivals, hauls
+// and mixes are kept for the lots' histories, each in the order that they happened.
 pub type Factory {
   pub readonly policy: Policy,
   pub readonly now: Minute,
   pub readonly lots: Map<Text, Lot>,
   pub readonly meters: List<Meter>,
   pub readonly arrivals: List<Arrival> = [],
-  pub readonly mixes: List<Mix> = [],  // These are in the order that they happened.
+  pub readonly hauls: List<Origin> = [],
+  pub readonly mixes: List<Mix> = [],
 }
   claim @meters.size == @policy.rooms.size
   // Every minute since hauling is counted exactly once.
@@ -286,6 +288,7 @@ pub fn Factory.haul(edit self, name: Str, room: Str) fails Refusal {
   (carried, arrival) = (Exposure {}, @arrivals.size)
   @arrivals.push(Arrival { lot: name, room: position, at: @now, carried, previous: none })
   @lots[name] = Lot { kind: :haul, origin, carried, place: @entering(position), arrival }
+  @hauls.push(origin)
 }
 
 pub fn Factory.move(edit self, name: Str, room: Str) fails Refusal {

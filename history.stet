@@ -1,9 +1,11 @@
-// How a lot came by its grade.
+// How a lot came by its grade, where its fish came from, and where it went.
 pub module
 
-import ./gradeclock { Arrival, Factory }
+import ./gradeclock { Arrival, Factory, Origin }
 import ./meter { Exposure, Minute }
-import ./policy { Celsius, Points }
+import ./outlook { Standing }
+import ./policy { Celsius, Grade, Points }
+import ./tracing
 
 // The minutes of `from..to`, which were all charged to one lot in one room.
 pub data Stay {
@@ -14,6 +16,19 @@ pub data Stay {
   warmest: Celsius?,   // This is none if every minute was missing.
   exposure: Exposure,  // This is the stay's own.
   total: Points,       // This is the whole path's, at the stay's end.
+}
+
+// `at` is the first whole minute at which the path's total was above the grade's limit. The lot and
+// the room are those of the minute that took it over.
+pub data Loss { grade: Grade, at: Minute, lot: Text, room: Text }
+
+pub data History {
+  at: Minute,
+  standing: Standing,
+  stays: List<Stay>,
+  losses: List<Loss>,
+  made_from: List<Origin>,
+  went_into: List<Standing>,  // This includes the lots that are used up or finished.
 }
 
 // The arrivals that begin the stays of a path, in order. The path's last step is at position
@@ -37,14 +52,15 @@ fn stay_starts(arrivals: [Arrival], last: Size, end: Minute) -> List<Arrival> {
   starts
 }
 
-// The stays of a lot's worst fish, from its haul until now, or until the lot was finished.
-fn path(ship: Factory, name: Str) -> List<Stay> {
+// The stays of a lot's worst fish, from its haul until now, or until the lot was finished, and the
+// grades that it lost in them.
+fn path(ship: Factory, name: Str) -> (List<Stay>, List<Loss>) {
   lot = ship.lots[name]
   end = if lot.place is :finished(at) { at } else { ship.now }
   exposure = ship.exposure(name) else panic("every lot has an exposure")
   starts = stay_starts(ship.arrivals, lot.arrival, end)
 
-  var stays = List<Stay>()
+  var stays = List<Stay>(), losses = List<Loss>()
   for i, start in starts {
     (to, spent) = if starts.get(i + 1) is some(next) {
       (next.at, next.carried)
@@ -63,7 +79,28 @@ fn path(ship: Factory, name: Str) -> List<Stay> {
       exposure: spent.minus(start.carried),
       total: spent.points,
     })
+
+    for grade in ship.policy.grades[losses.size..ship.policy.grades_lost(spent.points)] {
+      allowance = grade.limit - start.carried.points
+      at = room_meter.overspent_at(ship.policy, start.at, to, allowance)
+        else panic("a room's spells cost what its meter charged")
+      losses.push(Loss { grade, at, lot: start.lot, room })
+    }
   }
 
-  stays
+  (stays, losses)
+}
+
+// A lot's history up to the present minute, or none if there's no such lot.
+pub fn of(ship: Factory, name: Str) -> History? {
+  if not ship.lots.has(name) { return none }
+  (stays, losses) = path(ship, name)
+  History {
+    at: ship.now,
+    standing: outlook.standing(ship, name),
+    stays,
+    losses,
+    made_from: tracing.made_from(ship, name),
+    went_into: tracing.went_into(ship, name).map(lot => outlook.standing(ship, lot)),
+  }
 }

@@ -1,19 +1,22 @@
-import ./samples { all_of, part_of, sample_factory }
+import ./policy { Policy }
+import ./samples { all_of, part_of, sample_factory, sample_policy }
+
+fn history_of(ship: Factory, name: Str) -> History { of(ship, name) else panic("no such lot") }
 
 fn outline(ship: Factory, name: Str) -> List<Text> {
-  path(ship, name).map(stay => "{stay.from}..{stay.to} {stay.lot} {stay.room}")
+  history_of(ship, name).stays.map(stay => "{stay.from}..{stay.to} {stay.lot} {stay.room}")
 }
 
 test "a stay has its own exposure, and a path ends when its lot is finished" {
   var ship = sample_factory()
   ship.haul("H1", "deck")
-  expect path(ship, "H1").is_empty()
+  expect history_of(ship, "H1").stays.is_empty()
   ship.advance(10)
   ship.repack("B1", :batch, "bin", [all_of("H1")])
   ship.advance(35)
   expect outline(ship, "H1") == ["0..10 H1 deck"]
-  expect path(ship, "B1")
-    == path(ship, "H1") + [
+  expect history_of(ship, "B1").stays
+    == history_of(ship, "H1").stays + [
       Stay {
         from: 10,
         to: 35,
@@ -54,4 +57,44 @@ test "worse fish replaces a lot's path, but not that of what was taken from it b
   expect outline(ship, "H1") == ["2..10 H2 deck", "10..20 H1 bin"]
   expect outline(ship, "K1") == ["0..10 H1 bin", "10..20 K1 bin"]
   expect outline(ship, "H2") == ["2..20 H2 deck"]
+}
+
+test "a haul keeps its own time when it takes a worse one's record" {
+  var ship = sample_factory()
+  ship.haul("H1", "hold")
+  ship.advance(2)
+  ship.haul("H2", "deck")
+  ship.advance(10)
+  ship.add("H1", [all_of("H2")])
+  expect history_of(ship, "H1").made_from
+    == [Origin { haul: "H1", hauled_at: 0 }, Origin { haul: "H2", hauled_at: 2 }]
+  expect history_of(ship, "H2").went_into == [outlook.standing(ship, "H1")]
+  expect of(ship, "h1") is none
+}
+
+fn losses_of(ship: Factory, name: Str) -> List<Text> {
+  history_of(ship, name).losses.map(loss => "{loss.grade.name} {loss.at} {loss.lot} {loss.room}")
+}
+
+test "a grade is lost where its limit is passed, and not where it's reached" {
+  var ship = sample_factory()
+  ship.advance(25)
+  ship.haul("H1", "deck")
+  ship.advance(60)
+  expect ship.exposure("H1")?.points == 100 and losses_of(ship, "H1").is_empty()
+  ship.record_temperature("hold", -35)
+  ship.repack("K1", :block, "hold", [part_of("H1")])
+  ship.advance(61)
+  ship.repack("K2", :block, "hold", [all_of("H1")])
+  ship.advance(200)
+  expect losses_of(ship, "K1") == ["A 91 K1 hold", "B 157 K1 hold"]
+  expect losses_of(ship, "K2") == ["A 61 H1 deck", "B 156 K2 hold"]
+}
+
+test "one minute may cost several grades, and a stay may last ten thousand years" {
+  var ship = Factory.new(Policy { ..sample_policy(), cautious_rate: 100_000 }, -1_036_120_320)
+  ship.haul("H1", "deck")
+  ship.advance(4_223_371_679)
+  expect losses_of(ship, "H1") == ["A -1036120319 H1 deck", "B -1036120319 H1 deck"]
+  expect history_of(ship, "H1").stays.map(stay => stay.total) == [525_949_199_900_000]
 }

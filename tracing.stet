@@ -1,8 +1,6 @@
 // Follows fish through the mixes, whether or not it was the worst in them. Fish only travels
 // forward, so one pass finds all of it, even if it comes back to a lot that it once left.
-pub module
-
-import ./gradeclock { Factory, Mix }
+import ./gradeclock { Factory, Mix, Origin }
 
 // The lots that hold fish from `source`, including itself.
 fn downstream(mixes: [Mix], source: Str) -> Set<Text> {
@@ -27,9 +25,9 @@ fn upstream(mixes: [Mix], lot: Str) -> Set<Text> {
 }
 
 // The hauls whose fish is in a lot, in the order hauled. A haul's own fish is in it.
-pub fn made_from(ship: Factory, name: Str) -> List<Text> {
+pub fn made_from(ship: Factory, name: Str) -> List<Origin> {
   sources = upstream(ship.mixes, name)
-  ship.lots.keys().filter(each => sources.has(each) and ship.lots[each].kind == :haul)
+  ship.hauls.filter(each => sources.has(each.haul))
 }
 
 // The other lots that have received fish from a lot, finished or not, in the order they were made.

@@ -1,5 +1,7 @@
 import ./samples { all_of, part_of, sample_factory }
 
+fn hauls_in(ship: Factory, name: Str) -> List<Text> { made_from(ship, name).map(each => each.haul) }
+
 test "fish is followed through any number of mixes, and listed in the order made" {
   var ship = sample_factory()
   for haul in ["H3", "H1", "H2"] { ship.haul(haul, "deck") }
@@ -7,8 +9,8 @@ test "fish is followed through any number of mixes, and listed in the order made
   ship.repack("B1", :batch, "bin", [all_of("H1"), part_of("H3")])
   ship.repack("K1", :block, "freezer", [all_of("B1"), part_of("H3")])
   ship.add("P1", [all_of("K1")])
-  expect made_from(ship, "P1") == ["H3", "H1", "H2"]
-  expect made_from(ship, "K1") == ["H3", "H1"]
+  expect hauls_in(ship, "P1") == ["H3", "H1", "H2"]
+  expect hauls_in(ship, "K1") == ["H3", "H1"]
   expect went_into(ship, "H3") == ["P1", "B1", "K1"]
   expect went_into(ship, "P1").is_empty()
 }
@@ -21,9 +23,9 @@ test "fish only travels forward, though it may come back" {
   ship.add("H1", [part_of("H2")])
   ship.repack("K2", :block, "freezer", [part_of("H1")])
   ship.add("H1", [all_of("K2")])
-  expect made_from(ship, "K1") == ["H1"]
-  expect made_from(ship, "H1") == ["H1", "H2"]
-  expect made_from(ship, "H2") == ["H2"]
+  expect hauls_in(ship, "K1") == ["H1"]
+  expect hauls_in(ship, "H1") == ["H1", "H2"]
+  expect hauls_in(ship, "H2") == ["H2"]
   expect went_into(ship, "H2") == ["H1", "K2"]
   expect went_into(ship, "H1") == ["K1", "K2"]
   expect went_into(ship, "K2") == ["H1"]
