@@ -30,3 +30,25 @@ test "each stage has a table" {
     """
   expect not render(ship).contains("H1")
 }
+
+test "a history's empty parts have only their titles, and no control character is printed" {
+  var ship = sample_factory()
+  ship.haul("H\u{1b}", "deck")
+  past = history.of(ship, "H\u{1b}") else panic("it was hauled")
+  expect render_history(past) == """
+    History of H� at 1970-01-01T00:00:00Z
+    Lot  Kind  Room  °C  Grade  Spent  Limit  Drops in  Haul  Counted  Missing
+    H�   haul  deck   8  A          0    100       51m  H�         0m       0m
+
+    Path of its worst fish: 0 stays
+
+    Lost on that path: 0 grades
+
+    Made from: 1 haul
+    Haul  Hauled at
+    H�    1970-01-01T00:00:00Z
+
+    Went into: 0 lots
+
+    """
+}

@@ -1,11 +1,13 @@
-// The command, which reads the foreman's three files and prints the report.
+// The command, which reads the foreman's three files and prints the report, or a lot's history.
 import cli
+import gradeclock { Refusal }
 import io
 import system
 import time { Timestamp }
+import gradeclock/history
 import gradeclock/journal
 import gradeclock/logs
-import gradeclock/policy { Policy }
+import gradeclock/policy { Name, Policy }
 import gradeclock/report
 
 // Shows each lot's present grade, and which waiting fish will drop a grade first.
@@ -15,10 +17,15 @@ data Options {
   temperatures: cli.File,  // the log of room temperatures, in CSV
   at: Timestamp?,          // report as of this time and not now, as in 2027-01-05T12:30:00+01:00
   all: Bool,               // also list the lots that are used up or finished
+  history: Name?,          // show this lot's history in place of the report
 }
 
 Options is cli.Cli {
-  policy as "POLICY", handling as "HANDLING", temperatures as "TEMPERATURES", at as "--at TIME"
+  policy as "POLICY",
+  handling as "HANDLING",
+  temperatures as "TEMPERATURES",
+  at as "--at TIME",
+  history as "--history LOT"
 }
 
 data BadInput { message: Text }
@@ -78,7 +85,9 @@ fn make_report(options: Options) -> Text {
     fail bad_input(file, "line {refused.entry.line}: {refused.reason}")
   }
 
-  report.render(ship, shows_finished: options.all)
+  lot = options.history else return report.render(ship, shows_finished: options.all)
+  past = history.of(ship, lot) else fail BadInput { message: "{Refusal.unknown_lot(lot)}" }
+  report.render_history(past, shows_finished: options.all)
 }
 
 fn main() -> u8 {

@@ -336,3 +336,101 @@ test "a log in UTF-16, or a policy in Windows-1252, is refused" with scenarios {
     expect run_demo() == refusal("policy.json: it isn't UTF-8 text")
   })
 }
+
+fn run_history(lot: Str, at: Str, options: Str = "") -> CommandResult {
+  run_command("{files} --at 2027-01-05T{at}Z --history {lot} {options}")
+}
+
+test "a pallet's history follows its worst block" with scenarios {
+  expected = """
+    History of P1 at 2027-01-05T11:30:00Z
+    Lot  Kind    Room   °C  Grade       Spent  Limit  Drops in  Haul  Counted  Missing
+    P1   pallet  hold  -24  Superior  210.285    240  2d01h32m  H1      5h30m       0m
+
+    Path of its worst fish: 5 stays
+    From                  Lot  Room     Warmest  Counted  Missing  Points    Total
+    2027-01-05T06:00:00Z  H1   deck           5      30m       0m      60       60
+    2027-01-05T06:30:00Z  H1   bin            2    2h00m       0m     120      180
+    2027-01-05T08:30:00Z  B1   bin            2      30m       0m      30      210
+    2027-01-05T09:00:00Z  K2   freezer      -35    2h15m       0m   0.135  210.135
+    2027-01-05T11:15:00Z  P1   hold         -24      15m       0m    0.15  210.285
+
+    Lost on that path: 0 grades
+
+    Made from: 2 hauls
+    Haul  Hauled at
+    H1    2027-01-05T06:00:00Z
+    H2    2027-01-05T08:00:00Z
+
+    Went into: 0 lots
+
+    """
+  with_demo(() => {
+    expect run_history("P1", "11:30:00") == CommandResult { stdout: expected }
+  })
+}
+
+// The parts of a history, in order.
+type Part = heading | path | lost | made_from | went_into
+
+// A part's rows, without its title and its columns' headings.
+fn rows_of(ran: CommandResult, part: Part) -> List<Text> {
+  text = without_padding(ran.stdout.split_text("\n\n").list()[Int(part)])
+  lines = text.lines()
+  lines[min(2, lines.size)..].map(line => line.replace("2027-01-05T", ""))
+}
+
+fn names_in(ran: CommandResult, part: Part) -> List<Text> {
+  rows_of(ran, part).map(row => row.cut(' ').0)
+}
+
+test "a haul's history has the grades that it lost, and the lots that it went into" with scenarios {
+  expected = """
+    History of H2 at 2027-01-05T11:30:00Z
+    Lot  Kind  Room       °C  Grade       Spent  Limit  Drops in  Haul  Counted  Missing
+    H2   haul  deck  missing  Production    510    900     2h11m  H2      3h30m    1h30m
+
+    Path of its worst fish: 1 stay
+    From                  Lot  Room  Warmest  Counted  Missing  Points  Total
+    2027-01-05T08:00:00Z  H2   deck      6.5    3h30m    1h30m     510    510
+
+    Lost on that path: 2 grades
+    Grade     Lost at               Lot  Room
+    Superior  2027-01-05T10:01:00Z  H2   deck
+    Standard  2027-01-05T11:21:00Z  H2   deck
+
+    Made from: 1 haul
+    Haul  Hauled at
+    H2    2027-01-05T08:00:00Z
+
+    Went into: 2 lots
+    Lot  Kind    Room   °C  Grade       Spent  Limit  Drops in  Haul  Counted  Missing
+    B1   batch   bin   1.5  Standard      360    480     2h01m  H1      5h30m       0m
+    P1   pallet  hold  -24  Superior  210.285    240  2d01h32m  H1      5h30m       0m
+
+    """
+  with_demo(() => {
+    expect run_history("H2", "11:30:00") == CommandResult { stdout: expected }
+    with_all = run_history("H2", "11:30:00", "--all")
+    expect with_all.stdout.contains("Went into: 3 lots\n")
+    expect names_in(with_all, :went_into) == ["B1", "K2", "P1"]
+  })
+}
+
+test "a history needs a lot that exists at that time, and files with no mistake" with scenarios {
+  with_demo(() => {
+    note = "gradeclock: left out 3 rows dated after 2027-01-05T10:59:59Z\n"
+    expect run_history("H3", "10:59:59") == CommandResult {
+      exit_code: 1,
+      stderr: "{note}gradeclock: there's no lot called H3 at that time\n",
+    }
+
+    expect run_history("p1", "11:30:00") == refusal("there's no lot called p1 at that time")
+    expect run_demo("--history").exit_code == 2
+    expect run_demo("--history=").exit_code == 2
+    expect run_demo("--history --all").exit_code == 2
+    write_file("handling.csv", demo_handling.replace("add,P1,,K2", "add,P1,,K1"))
+    expect run_history("H3", "11:30:00")
+      == refusal("handling.csv: line 10: K1 was already used up or finished")
+  })
+}
