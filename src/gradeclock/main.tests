@@ -434,3 +434,90 @@ test "a history needs a lot that exists at that time, and files with no mistake"
       == refusal("handling.csv: line 10: K1 was already used up or finished")
   })
 }
+
+test "a history is for the report's time, and a lot that's used up has one" with scenarios {
+  stays: List<Text> = [
+    "06:00:00Z H1 deck 5 30m 0m 60 60",
+    "06:30:00Z H1 bin 2 30m 0m 30 90",
+    "07:00:00Z K1 freezer -34 3h30m 0m 0.21 90.21",
+    "10:30:00Z P1 hold -24 30m 0m 0.3 90.51",
+  ]
+  with_demo(() => {
+    pallet = run_history("P1", "11:00:00")
+    expect rows_of(pallet, :path) == stays and names_in(pallet, :made_from) == ["H1"]
+    block = run_history("K1", "11:30:00")
+    expect rows_of(block, :path) == stays[..3] and names_in(block, :went_into) == ["P1"]
+  })
+}
+
+// A log of rows that begin with a time of day, as in "06:00:00,deck,5".
+fn day_log(header: Str, rows: [Str]) -> Text {
+  "{header}\n" + rows.map(row => "2027-01-05T{row[..8]}Z{row[8..]}\n").join("")
+}
+
+fn write_logs(handling: [Str], temperatures: [Str]) {
+  write_file("handling.csv", day_log("time,action,lot,room,all_of,part_of", handling))
+  write_file("temperatures.csv", day_log("time,room,celsius", temperatures))
+}
+
+test "a grade is lost in the room that its last minute was charged to" with scenarios {
+  with_demo(() => {
+    write_logs(
+      ["06:00:00,haul,H1,deck,,", "08:01:00,move,H1,freezer,,"],
+      [
+        "06:00:00,deck,5", "07:00:00,deck,7", "08:00:00,deck,6", "08:01:00,deck,11",
+        "08:00:00,freezer,-30",
+      ],
+    )
+    on_the_limit = run_history("H1", "08:00:00")
+    expect rows_of(on_the_limit, :path) == ["06:00:00Z H1 deck 7 2h00m 0m 240 240"]
+    expect rows_of(on_the_limit, :lost).is_empty()
+    later = run_history("H1", "09:00:00")
+    expect rows_of(later, :path)
+      == ["06:00:00Z H1 deck 7 2h01m 0m 242 242", "08:01:00Z H1 freezer -30 59m 0m 0.059 242.059"]
+    expect rows_of(later, :lost) == ["Superior 08:01:00Z H1 deck"]
+  })
+}
+
+test "a visit within one minute doesn't split a stay" with scenarios {
+  with_demo(() => {
+    write_logs(
+      [
+        "06:00:00,haul,H1,bin,,", "06:10:05,move,H1,deck,,", "06:10:50,move,H1,bin,,",
+        "06:20:00,move,H1,bin,,",
+      ],
+      ["06:00:00,bin,2", "06:30:10,bin,", "06:30:40,bin,3"],
+    )
+    expect rows_of(run_history("H1", "07:00:00"), :path) == ["06:00:00Z H1 bin 3 1h00m 1m 62 62"]
+    at_once = run_history("H1", "06:00:30")
+    expect rows_of(at_once, :path).is_empty() and rows_of(at_once, :made_from) == ["H1 06:00:00Z"]
+  })
+}
+
+test "a block has only what its bin held when it was taken, and may go back in" with scenarios {
+  with_demo(() => {
+    write_logs(
+      [
+        "06:00:00,haul,H1,bin,,",
+        "06:30:00,haul,H2,deck,,",
+        "07:00:00,block,K1,freezer,,H1",
+        "07:00:00,add,H1,,,H2",
+        "07:00:00,block,K2,freezer,,H1",
+        "07:10:00,add,H1,,H2,",
+        "07:20:00,add,H1,,K2,",
+      ],
+      ["06:00:00,bin,2", "06:00:00,deck,5", "06:00:00,freezer,-30"],
+    )
+    expect names_in(run_history("K1", "07:05:00"), :made_from) == ["H1"]
+    expect names_in(run_history("K2", "07:05:00"), :made_from) == ["H1", "H2"]
+    expect names_in(run_history("H2", "07:05:00"), :went_into) == ["H1", "K2"]
+    expect rows_of(run_history("H1", "07:05:00"), :path) == ["06:00:00Z H1 bin 2 1h05m 0m 65 65"]
+
+    bin = run_history("H1", "07:30:00")
+    expect rows_of(bin, :path)
+      == ["06:30:00Z H2 deck 5 40m 0m 80 80", "07:10:00Z H1 bin 2 20m 0m 20 100"]
+    expect rows_of(bin, :made_from) == ["H1 06:00:00Z", "H2 06:30:00Z"]
+    expect names_in(bin, :went_into) == ["K1"]
+    expect names_in(run_history("H1", "07:30:00", "--all"), :went_into) == ["K1", "K2"]
+  })
+}
