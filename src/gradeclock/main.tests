@@ -161,6 +161,19 @@ test "any policy and trip give the model's reports" (seed: u32) with scenarios {
   })
 }
 
+test "any policy and trip give the model's histories" (seed: u32) with scenarios {
+  trip = any_trip(seed, rows: 50)
+  with_trip(trip, () => {
+    for checkpoint in trip.checkpoints {
+      for inquiry in checkpoint.inquiries {
+        ran = run_command("{files} --at {checkpoint.time} {inquiry.options}")
+        expect without_padding(ran.stdout) == inquiry.history
+        expect ran.exit_code == 0
+      }
+    }
+  })
+}
+
 data Printed { grades_lost: Int, spent: Points }
 
 // A generated policy's grades are G0, G1 and so on, and any other is "below grade".

@@ -1,6 +1,6 @@
 // Makes up a policy and a trip, writes the foreman's files for them, and works out what the report
-// should say by charging each lot a minute at a time. It uses none of the library.
-// Points and degrees are in ten-thousandths, and times are in milliseconds since 1970.
+// and the histories should say by charging each lot a minute at a time. It uses none of the
+// library. Points and degrees are in ten-thousandths, and times are in milliseconds since 1970.
 import random { Rng }
 import time { Timestamp }
 
@@ -85,8 +85,28 @@ fn Rules.rate(self, temperature: Int?) -> Int {
 }
 
 data Sample { minute: Int, room: Int, degrees: Int? }
-data Bill { haul: Text, spent: Int = 0, counted: Int = 0, missing: Int = 0 }
-data Fish { name: Text, kind: Text, room: Int?, bill: Bill }
+
+// One minute of a bill. `total` is what had been spent at its end.
+data Charge { minute: Int, lot: Text, room: Int, degrees: Int?, total: Int }
+
+data Bill {
+  haul: Text,
+  spent: Int = 0,
+  counted: Int = 0,
+  missing: Int = 0,
+  charges: List<Charge> = [],
+}
+
+// `received` names every lot whose fish has come into this one.
+data Fish {
+  name: Text,
+  kind: Text,
+  room: Int?,
+  bill: Bill,
+  hauled_at: Int? = none,
+  received: Set<Text> = Set(),
+}
+
 data Boat { rules: Rules, minute: Int, samples: List<Sample> = [], fish: List<Fish> = [] }
 
 fn Boat.temperature(self, room: Int) -> Int? {
@@ -104,10 +124,19 @@ fn Boat.wait_until(edit self, ms: Int) {
   while (@minute + 1) * minute_ms <= ms {
     temperatures = List.filled_by(@rules.zones.size, room => @temperature(room))
     for edit fish in @fish {
-      temperature = temperatures[fish.room else continue]
+      room = fish.room else continue
+      temperature = temperatures[room]
       fish.bill.spent += @rules.rate(temperature)
       fish.bill.counted += 1
       if temperature is none { fish.bill.missing += 1 }
+      total = fish.bill.spent
+      fish.bill.charges.push(Charge {
+        minute: @minute,
+        lot: fish.name,
+        room,
+        degrees: temperature,
+        total,
+      })
     }
 
     @minute += 1
@@ -128,6 +157,7 @@ fn Boat.pour(edit self, sources: [Int], whole: Int, into: Int) -> Text {
   for i, source in sources {
     if @fish[source].bill.spent > @fish[into].bill.spent { @fish[into].bill = @fish[source].bill }
     if i < whole { @fish[source].room = none }
+    @fish[into].received.extend(@fish[source].received.keys() + [@fish[source].name])
   }
 
   names: List<Text> = sources.map(source => @fish[source].name)
@@ -164,7 +194,7 @@ fn Boat.handle_any_lot(edit self, edit rng: Rng) -> Text {
       "add,{@fish[into].name},,{ingredients}"
     }
     else => {
-      @fish.push(Fish { name, kind: "haul", room, bill: Bill { haul: name } })
+      @fish.push(Fish { name, kind: "haul", room, bill: Bill { haul: name }, hauled_at: @minute })
       "haul,{name},R{room},,"
     }
   }
@@ -178,6 +208,8 @@ const titles: List<Text> = [
   "Used up or finished",
 ]
 
+const lot_headings = "Lot Kind Room °C Grade Spent Limit Drops in Haul Counted Missing\n"
+
 fn Boat.line(self, fish: Fish) -> Line {
   var title = 2, place = "- -", rate = 0
   if fish.room is some(room) {
@@ -186,7 +218,7 @@ fn Boat.line(self, fish: Fish) -> Line {
     rate = @rules.rate(@temperature(room))
   }
 
-  Bill { haul, spent, counted, missing } = fish.bill
+  Bill { haul, spent, counted, missing, charges: _ } = fish.bill
   var verdict = "below grade {figure(spent)} -", drops_in: Int? = none
   grade = @rules.limits.count(limit => limit < spent)
   if @rules.limits.get(grade) is some(limit) {
@@ -208,14 +240,74 @@ fn Boat.report(self) -> Text {
   for title in titles {
     listed = lines.filter(line => line.title == title)
     text += "\n{title}: {listed.size.with_noun("lot", "lots")}\n"
-    if listed.size > 0 {
-      text += "Lot Kind Room °C Grade Spent Limit Drops in Haul Counted Missing\n"
-    }
+    if listed.size > 0 { text += lot_headings }
 
     for line in listed { text += line.text }
   }
 
   text
+}
+
+fn clock(minute: Int) -> Timestamp { timestamp(minute * minute_ms) }
+
+fn Boat.stay_line(self, charges: [Charge]) -> Text {
+  (first, last) = (charges[0], charges[charges.size - 1])
+  warmest = charges.filter_map(each => each.degrees).max().map(figure) else "missing"
+  times = "{duration(charges.size)} {duration(charges.count(each => each.degrees is none))}"
+  points = "{figure(charges.sum(each => @rules.rate(each.degrees)))} {figure(last.total)}"
+  "{clock(first.minute)} {first.lot} R{first.room} {warmest} {times} {points}\n"
+}
+
+fn history_part(title: Str, noun: Str, headings: Str, lines: [Text]) -> Text {
+  count = "{lines.size} {noun}{if lines.size == 1 { "" } else { "s" }}"
+  "\n{title}: {count}\n{if lines.is_empty() { "" } else { headings }}{lines.join("")}"
+}
+
+fn Boat.history(self, fish: Fish, shows_finished: Bool) -> Text {
+  var stays = List<Text>(), losses = List<Text>(), hauls = List<Text>(), lots = List<Text>()
+  for run in fish.bill.charges.chunks_by(each => (each.lot[..], each.room)) {
+    stays.push(@stay_line(run))
+  }
+
+  for grade, limit in @rules.limits {
+    over = fish.bill.charges.first_where(each => each.total > limit) else continue
+    losses.push("G{grade} {clock(over.minute + 1)} {over.lot} R{over.room}\n")
+  }
+
+  for other in @fish {
+    is_same = other.name == fish.name
+    if other.hauled_at is some(minute) and (is_same or fish.received.has(other.name)) {
+      hauls.push("{other.name} {clock(minute)}\n")
+    }
+
+    is_shown = shows_finished or other.room is not none
+    if is_shown and not is_same and other.received.has(fish.name) { lots.push(@line(other).text) }
+  }
+
+  "History of {fish.name} at {clock(@minute)}\n{lot_headings}{@line(fish).text}"
+    + history_part(
+      "Path of its worst fish",
+      "stay",
+      "From Lot Room Warmest Counted Missing Points Total\n",
+      stays,
+    )
+    + history_part("Lost on that path", "grade", "Grade Lost at Lot Room\n", losses)
+    + history_part("Made from", "haul", "Haul Hauled at\n", hauls)
+    + history_part("Went into", "lot", lot_headings, lots)
+}
+
+// Options that ask for a history, and what they should print.
+pub data Inquiry { options: Text, history: Text }
+
+// Asks for each lot's history, and for every other one with --all.
+fn Boat.inquiries(self) -> List<Inquiry> {
+  List.filled_by(@fish.size, i => {
+    (fish, shows_finished) = (@fish[i], (@fish.size + i) % 2 == 0)
+    Inquiry {
+      options: "--history {fish.name}{if shows_finished { " --all" } else { "" }}",
+      history: @history(fish, shows_finished),
+    }
+  })
 }
 
 data Row { ms: Int, cells: Text }
@@ -248,8 +340,14 @@ fn any_pause(edit rng: Rng, now: Int) -> Int {
   pick(edit rng, pauses)
 }
 
-// What `--all --at TIME` should print, with one space between its cells.
-pub data Checkpoint { ms: Int, time: Text, rows_left_out: Int, report: Text }
+// `report` is what `--all --at TIME` should print, with one space between its cells.
+pub data Checkpoint {
+  ms: Int,
+  time: Text,
+  rows_left_out: Int,
+  report: Text,
+  inquiries: List<Inquiry>,
+}
 
 // The checkpoints are in time order, and the last one is after every row.
 pub data Trip { policy: Text, handling: Text, temperatures: Text, checkpoints: List<Checkpoint> }
@@ -280,6 +378,7 @@ pub fn any_trip(seed: Int, rows: Int) -> Trip {
         time: in_any_zone(edit rng, ms),
         rows_left_out,
         report: boat.report(),
+        inquiries: boat.inquiries(),
       })
     }
 
