@@ -1,6 +1,6 @@
 #!/usr/bin/env python3
 # Runs the built program on a six-week trip: ten rooms that are read every minute, and 40,320 blocks
-# on 1,008 pallets.
+# on 1,008 pallets. It asks for the report, and then for histories.
 import json
 import os
 import subprocess
@@ -17,8 +17,8 @@ def stamp(minute):
     return (datetime(2027, 1, 1, tzinfo=timezone.utc) + timedelta(minutes=minute)).isoformat()
 
 
-def run():
-    command = [os.environ["PROGRAM"], "policy.json", "handling.csv", "temperatures.csv"]
+def run(*options):
+    command = [os.environ["PROGRAM"], "policy.json", "handling.csv", "temperatures.csv", *options]
     return subprocess.check_output(command + ["--all", "--at", stamp(END)], encoding="utf-8", timeout=60)
 
 
@@ -72,3 +72,47 @@ for saved in [norwegian.encode("cp1252"), norwegian.replace(";-", ";\u2212").enc
     with open("temperatures.csv", "wb") as file:
         file.write(saved)
     assert run() == report
+
+# Now every haul goes through one bin that's never emptied, and no room has the same temperature for
+# two minutes running. The bin changes rooms as each block is taken, so its path is long too.
+with open("temperatures.csv", "w") as file:
+    file.write("time,room,celsius\n")
+    for room, celsius in CELSIUS.items():
+        file.writelines(f"{time},{room},{celsius - n % 2}\n" for n, time in enumerate(stamps))
+
+made = ["BIN"]
+with open("handling.csv", "w") as file:
+    file.write("time,action,lot,room,all_of,part_of\n")
+    for hour in range(HOURS):
+        start = hour * 60
+        blocks = [f"K{hour}-{n}" for n in range(40)]
+        file.write(f"{stamps[start]},haul,H{hour},deck,,\n")
+        file.write(f"{stamps[start]},{'add,BIN,' if hour else 'batch,BIN,deck'},H{hour},\n")
+        for n, block in enumerate(blocks):
+            file.write(f"{stamps[start + n + 1]},block,{block},hold,,BIN\n")
+            file.write(f"{stamps[start + n + 1]},move,BIN,{'deck' if n % 2 else 'hold'},,\n")
+        file.write(f"{stamps[start + 50]},pallet,P{hour},hold,{' '.join(blocks)},\n")
+        made += blocks + [f"P{hour}"]
+
+
+# Returns the lot's row of the report, and then the rows of each part.
+def history(lot):
+    (row,), *parts = [
+        [line.split() for line in part.splitlines()[2:]] for part in run("--history", lot).split("\n\n")
+    ]
+    return row, *parts
+
+
+*_, went_into = history("H0")
+assert [lot for lot, *_ in went_into] == made
+
+# The last pallet's last two blocks tie, so its path leaves the bin with the first of them.
+row, stays, lost, made_from, went_into = history(made[-1])
+assert len(stays) == HOURS * 40 + 1
+assert stays[-1][-1] == row[-6]
+assert sum(round(float(stay[-2]) * 1000) for stay in stays) == round(float(row[-6]) * 1000)
+assert [haul for haul, _ in made_from] == [f"H{hour}" for hour in range(HOURS)]
+assert went_into == []
+
+# An hour costs the bin 20.02 in its first 40 minutes, and 20 in the rest.
+assert lost == [["A", "2027-01-01T01:39:00Z", "BIN", "deck"], ["B", "2027-01-01T05:00:00Z", "BIN", "deck"]]
