@@ -170,6 +170,9 @@ fn Factory.entering(self, room: Size) -> Place {
 
 // Puts a lot in `room` now, with the whole record of `source`, which may be the lot itself.
 fn Factory.carry_on(edit self, name: Str, source: Str, kind: Kind, room: Size) {
+  // A clock that stopped earlier would leave minutes uncounted.
+  proved require @is_aboard(source) or @lots.get(source)?.place == :finished(@now)
+
   lot = @lots[source]
   (carried, arrival) = (@exposure_of(lot), @arrivals.size)
   @arrivals.push(Arrival { lot: name, room, at: @now, carried, previous: lot.arrival })
