@@ -73,6 +73,13 @@ pub type Factory {
   claim every _, lot in @lots { lot.is_fairly_charged(@meters, @policy) }
   // A meter has run for no longer than the calendar has, so no sum overflows.
   claim every meter in @meters { meter.is_possible_at(@now, @policy) }
+  // The hauls are just the lots of that kind, each once and in the order hauled.
+  claim every name: Text {
+    @hauls.any(each => each.haul == name) == (@lots.get(name)?.kind == :haul)
+  }
+  claim every each in @hauls { each.hauled_at <= @now }
+  claim are_in_order_hauled(@hauls)
+  claim every mix in @mixes { @lots.has(mix.lot) }
   // No lot is forgotten, and its exposure never goes down.
   claim every pub method {
     @policy == old @policy
@@ -88,6 +95,14 @@ pub type Factory {
   }
   // The lots stay in the order that they were made.
   claim every pub method { (old @lots).keys().is_prefix_of(@lots.keys()) }
+
+pub spec fn are_in_order_hauled(hauls: [Origin]) -> Bool {
+  every j in 0..hauls.size {
+    every i in 0..j {
+      hauls[i].haul != hauls[j].haul and hauls[i].hauled_at <= hauls[j].hauled_at
+    }
+  }
+}
 
 spec fn Lot.is_fully_counted(self, meters: [Meter], now: Int) -> Bool {
   match @place {
@@ -172,6 +187,9 @@ fn Factory.entering(self, room: Size) -> Place {
 fn Factory.carry_on(edit self, name: Str, source: Str, kind: Kind, room: Size) {
   // A clock that stopped earlier would leave minutes uncounted.
   proved require @is_aboard(source) or @lots.get(source)?.place == :finished(@now)
+  proved require if @lots.get(name) is some(same) { kind == same.kind } else { kind != :haul }
+  proved require room < @meters.size
+  claim never panics
 
   lot = @lots[source]
   (carried, arrival) = (@exposure_of(lot), @arrivals.size)
@@ -199,6 +217,11 @@ pub spec fn Factory.keeps_time_and_meters(self, before: Factory) -> Bool {
   @now == before.now and @meters == before.meters
 }
 
+// No fish has come aboard since `before`, or gone from one lot to another.
+pub spec fn Factory.keeps_hauls_and_mixes(self, before: Factory) -> Bool {
+  @hauls == before.hauls and @mixes == before.mixes
+}
+
 // Every other lot is just as it was, so it's in the same room and its clock hasn't been touched.
 pub spec fn Factory.changes_only(self, name: Str, before: Factory) -> Bool {
   @keeps_time_and_meters(before)
@@ -219,6 +242,7 @@ pub fn Factory.advance(edit self, to: Minute) fails Refusal {
   claim fails == (to < old @now)
   claim if fails { identical(self, old self) } else { @now == to and identical(@lots, old @lots) }
   claim every i in 0..@meters.size { @meters[i].latest == (old @meters)[i].latest }
+  claim @keeps_hauls_and_mixes(before: old self)
 
   // Each lot aboard pays for each minute, at the temperature of the room that it's in.
   claim if succeeds {
@@ -246,6 +270,7 @@ pub fn Factory.record_temperature(edit self, room: Str, temperature: Celsius?) f
   claim every name: Text { @spent(name) == (old self).spent(name) }
   claim @now == old @now and identical(@lots, old @lots)
   claim every i in 0..@meters.size { @meters[i].total == (old @meters)[i].total }
+  claim @keeps_hauls_and_mixes(before: old self)
 
   // The reading goes to the room that's named, and to no other.
   claim if succeeds {
@@ -284,6 +309,9 @@ pub fn Factory.haul(edit self, name: Str, room: Str) fails Refusal {
 
   claim every other: Text { other == name or @spent(other) == (old self).spent(other) }
   claim @changes_only(name, before: old self)
+  claim if succeeds {
+    @hauls == old @hauls + [@lots[name].origin] and @mixes == old @mixes
+  }
 
   if @lots.has(name) { fail Refusal.name_is_taken(name) }
   position = @find_room(room)
@@ -300,6 +328,7 @@ pub fn Factory.move(edit self, name: Str, room: Str) fails Refusal {
   claim if succeeds { @has_record_of(name, source: name, before: old self) }
   claim every any_name: Text { @spent(any_name) == (old self).spent(any_name) }
   claim @changes_only(name, before: old self)
+  claim @keeps_hauls_and_mixes(before: old self)
 
   (lot, _) = @find_aboard(name)
   @carry_on(name, name, lot.kind, @find_room(room))
@@ -313,6 +342,7 @@ pub fn Factory.finish(edit self, name: Str) fails Refusal {
   claim if succeeds { @has_record_of(name, source: name, before: old self) }
   claim every any_name: Text { @spent(any_name) == (old self).spent(any_name) }
   claim @changes_only(name, before: old self)
+  claim @keeps_hauls_and_mixes(before: old self)
 
   (lot, _) = @find_aboard(name)
   @lots[name] = Lot { ..lot, carried: @exposure_of(lot), place: :finished(@now) }

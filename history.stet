@@ -5,7 +5,7 @@ import ./gradeclock { Arrival, Factory, Origin }
 import ./meter { Exposure, Minute }
 import ./outlook { Standing }
 import ./policy { Celsius, Grade, Points }
-import ./tracing
+import ./tracing { reaches }
 
 // The minutes of `from..to`, which were all charged to one lot in one room.
 pub data Stay {
@@ -93,6 +93,19 @@ fn path(ship: Factory, name: Str) -> (List<Stay>, List<Loss>) {
 
 // A lot's history up to the present minute, or none if there's no such lot.
 pub fn of(ship: Factory, name: Str) -> History? {
+  claim (result is not none) == ship.lots.has(name)
+
+  // A trace leaves out no lot that the fish reached, and names none that it didn't.
+  claim if result is some(past) {
+    past.made_from == ship.hauls.filter(each => reaches(ship.mixes, each.haul, name))
+  }
+
+  claim if result is some(past) {
+    past.went_into.map(shown => shown.lot)
+        == ship.lots.keys().filter(each => reaches(ship.mixes, name, each) and each != name)
+      and every shown in past.went_into { outlook.is_accurate(ship, shown) }
+  }
+
   if not ship.lots.has(name) { return none }
   (stays, losses) = path(ship, name)
   History {
@@ -102,5 +115,14 @@ pub fn of(ship: Factory, name: Str) -> History? {
     losses,
     made_from: tracing.made_from(ship, name),
     went_into: tracing.went_into(ship, name).map(lot => outlook.standing(ship, lot)),
+  }
+}
+
+// Another lot is made from a haul exactly when that haul went into it.
+pub proof fn the_two_traces_agree(ship: Factory, haul: Text, lot: Text) {
+  require ship.lots.get(haul)?.kind == :haul and lot != haul
+  claim if of(ship, haul) returns some(of_haul) and of(ship, lot) returns some(of_lot) {
+    of_lot.made_from.any(each => each.haul == haul)
+      == of_haul.went_into.any(shown => shown.lot == lot)
   }
 }

@@ -116,6 +116,20 @@ pub spec fn Factory.has_used_up(self, ingredients: [Ingredient], before: Factory
   }
 }
 
+// One mix has been recorded since `before`, with every ingredient, and no haul has.
+pub spec fn Factory.has_recorded_mix(
+  self,
+  name: Str,
+  ingredients: [Ingredient],
+  before: Factory,
+) -> Bool {
+  mix = @mixes.last() else return false
+  @mixes == before.mixes + [mix]
+    and mix.lot == name
+    and mix.sources == ingredients.map(each => each.lot)
+    and @hauls == before.hauls
+}
+
 fn Mix.of(lot: Str, ingredients: [Ingredient]) -> Mix {
   Mix { lot, sources: ingredients.map(each => each.lot) }
 }
@@ -156,6 +170,7 @@ pub fn Factory.repack(edit self, name: Str, product: Product, room: Str, ingredi
   }
 
   claim if succeeds { @has_used_up(ingredients, before: old self) }
+  claim if succeeds { @has_recorded_mix(name, ingredients, before: old self) }
   claim @keeps_time_and_meters(before: old self)
 
   if @lots.has(name) { fail Refusal.name_is_taken(name) }
@@ -204,6 +219,7 @@ pub fn Factory.add(edit self, name: Str, ingredients: [Ingredient]) fails Refusa
   }
 
   claim if succeeds { @has_used_up(ingredients, before: old self) }
+  claim if succeeds { @has_recorded_mix(name, ingredients, before: old self) }
   claim @keeps_time_and_meters(before: old self)
 
   (lot, stay) = @find_aboard(name)
