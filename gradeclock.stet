@@ -73,6 +73,9 @@ pub type Factory {
   claim every _, lot in @lots { lot.is_fairly_charged(@meters, @policy) }
   // A meter has run for no longer than the calendar has, so no sum overflows.
   claim every meter in @meters { meter.is_possible_at(@now, @policy) }
+  // Each step of a path follows on from the one before it, and each lot from its latest step.
+  claim are_linked(@arrivals)
+  claim every _, lot in @lots { lot.follows_its_arrival(@arrivals) }
   // The hauls are just the lots of that kind, each once and in the order hauled.
   claim every name: Text {
     @hauls.any(each => each.haul == name) == (@lots.get(name)?.kind == :haul)
@@ -95,6 +98,28 @@ pub type Factory {
   }
   // The lots stay in the order that they were made.
   claim every pub method { (old @lots).keys().is_prefix_of(@lots.keys()) }
+
+// Having spent `exposure` by the minute `at`, the fish has paid once for each minute since it
+// arrived.
+pub spec fn Arrival.leads_to(self, at: Int, exposure: Exposure) -> Bool {
+  exposure.goes_on_from(@carried) and exposure.counted() - @carried.counted() == at - @at
+}
+
+pub spec fn are_linked(arrivals: [Arrival]) -> Bool {
+  every i in 0..arrivals.size {
+    arrival = arrivals[i]
+    if arrival.previous is some(previous) {
+      previous < i and arrivals[previous].leads_to(arrival.at, arrival.carried)
+    } else {
+      arrival.carried == Exposure {}
+    }
+  }
+}
+
+spec fn Lot.follows_its_arrival(self, arrivals: [Arrival]) -> Bool {
+  arrivals.get(@arrival) is some(latest)
+    and latest.leads_to(@origin.hauled_at + @carried.counted(), @carried)
+}
 
 pub spec fn are_in_order_hauled(hauls: [Origin]) -> Bool {
   every j in 0..hauls.size {
@@ -131,6 +156,7 @@ pub fn Factory.new(take policy: Policy, now: Minute) -> Factory {
 
 fn Factory.exposure_of(self, lot: Lot) -> Exposure {
   claim if lot.is_fairly_charged(@meters, @policy) { result.is_fair(@policy) }
+  claim if lot.is_fairly_charged(@meters, @policy) { result.goes_on_from(lot.carried) }
 
   match lot.place {
     :finished(_) => lot.carried
@@ -336,6 +362,7 @@ pub fn Factory.move(edit self, name: Str, room: Str) fails Refusal {
 
 // Stops the clock for a lot that was landed, discarded or used up.
 pub fn Factory.finish(edit self, name: Str) fails Refusal {
+  claim never panics
   claim succeeds == (old self).is_aboard(name)
   claim if fails { identical(self, old self) } else { @lots[name].place == :finished(@now) }
   claim @lots.keys() == (old @lots).keys()

@@ -4,7 +4,7 @@ pub module
 import ./gradeclock { Arrival, Factory, Origin }
 import ./meter { Exposure, Minute }
 import ./outlook { Standing }
-import ./policy { Celsius, Grade, Points }
+import ./policy { Celsius, Grade, Points, Policy }
 import ./tracing { reaches }
 
 // The minutes of `from..to`, which were all charged to one lot in one room.
@@ -31,12 +31,73 @@ pub data History {
   went_into: List<Standing>,  // This includes the lots that are used up or finished.
 }
 
-// The arrivals that begin the stays of a path, in order. The path's last step is at position
-// `last`, and it runs on to `end`.
-fn stay_starts(arrivals: [Arrival], last: Size, end: Minute) -> List<Arrival> {
-  var starts = List<Arrival>(), next: Size? = last
+// The stays run from `from` to `to` with no gap or overlap. Each has counted its own minutes, of
+// which it has at least one, and has added its own points to the total.
+pub spec fn are_unbroken(stays: [Stay], from: Int, to: Int) -> Bool {
+  (if stays.last() is some(last) { last.to == to } else { from == to })
+    and every i in 0..stays.size {
+      stay = stays[i]
+      stay.from < stay.to
+        and stay.exposure.counted() == stay.to - stay.from
+        and if i == 0 {
+          stay.from == from and stay.total == stay.exposure.points
+        } else {
+          stay.from == stays[i - 1].to
+            and stay.total.units == stays[i - 1].total.units + stay.exposure.points.units
+        }
+    }
+}
+
+pub spec fn add_up_to(stays: [Stay], exposure: Exposure) -> Bool {
+  stays.sum(stay => stay.exposure.points.units) == exposure.points.units
+    and stays.sum(stay => stay.exposure.measured_minutes) == exposure.measured_minutes
+    and stays.sum(stay => stay.exposure.missing_minutes) == exposure.missing_minutes
+    and (stays.last()?.total else 0) == exposure.points
+}
+
+// The losses are of just the grades whose limits `spent` is above, best first.
+pub spec fn are_all_lost(losses: [Loss], policy: Policy, spent: Points) -> Bool {
+  losses.size <= policy.grades.size and every i in 0..policy.grades.size {
+    if spent > policy.grades[i].limit {
+      i < losses.size and losses[i].grade == policy.grades[i]
+    } else {
+      i >= losses.size
+    }
+  }
+}
+
+spec fn is_followed_by(start: Arrival, next: Arrival) -> Bool {
+  start.at < next.at
+    and start.leads_to(next.at, next.carried)
+    and (start.lot != next.lot or start.room != next.room)
+}
+
+// The arrivals that begin a lot's stays, in order. Its path runs on to `end`.
+fn stay_starts(ship: Factory, name: Str, end: Minute) -> List<Arrival> {
+  proved require ship.exposure(name) is some(whole)
+    and end == ship.lots[name].origin.hauled_at + whole.counted()
+  spec exposure = ship.exposure(name) else Exposure {}
+  claim (result.first()?.carried else exposure) == Exposure {}
+  claim (result.first()?.at else end) == ship.lots[name].origin.hauled_at
+  claim every i in 1..result.size { is_followed_by(result[i - 1], result[i]) }
+  claim if result.last() is some(last) { last.at < end and last.leads_to(end, exposure) }
+
+  var starts = List<Arrival>(), next: Size? = ship.lots[name].arrival
   while next is some(position) {
-    arrival = arrivals[position]
+    spec at = starts.last()?.at else end
+    spec carried = starts.last()?.carried else exposure
+
+    invariant at == ship.lots[name].origin.hauled_at + carried.counted()
+    invariant if next is some(earlier) {
+      earlier < ship.arrivals.size and ship.arrivals[earlier].leads_to(at, carried)
+    } else {
+      carried == Exposure {}
+    }
+
+    invariant every i in 1..starts.size { is_followed_by(starts[i], starts[i - 1]) }
+    invariant if starts.first() is some(last) { last.at < end and last.leads_to(end, exposure) }
+
+    arrival = ship.arrivals[position]
     next = arrival.previous
 
     // A visit that was charged no minute isn't a stay, and doesn't split one.
@@ -55,13 +116,28 @@ fn stay_starts(arrivals: [Arrival], last: Size, end: Minute) -> List<Arrival> {
 // The stays of a lot's worst fish, from its haul until now, or until the lot was finished, and the
 // grades that it lost in them.
 fn path(ship: Factory, name: Str) -> (List<Stay>, List<Loss>) {
+  claim ship.exposure(name) is some(whole)
+    and are_unbroken(
+      result.0,
+      ship.lots[name].origin.hauled_at,
+      ship.lots[name].origin.hauled_at + whole.counted(),
+    )
+    and add_up_to(result.0, whole)
+    and are_all_lost(result.1, ship.policy, whole.points)
+
   lot = ship.lots[name]
   end = if lot.place is :finished(at) { at } else { ship.now }
   exposure = ship.exposure(name) else panic("every lot has an exposure")
-  starts = stay_starts(ship.arrivals, lot.arrival, end)
+  starts = stay_starts(ship, name, end)
 
   var stays = List<Stay>(), losses = List<Loss>()
   for i, start in starts {
+    spec so_far = starts.get(i)?.carried else exposure
+
+    invariant are_unbroken(stays, lot.origin.hauled_at, starts.get(i)?.at else end)
+    invariant add_up_to(stays, so_far)
+    invariant are_all_lost(losses, ship.policy, so_far.points)
+
     (to, spent) = if starts.get(i + 1) is some(next) {
       (next.at, next.carried)
     } else {
@@ -94,6 +170,18 @@ fn path(ship: Factory, name: Str) -> (List<Stay>, List<Loss>) {
 // A lot's history up to the present minute, or none if there's no such lot.
 pub fn of(ship: Factory, name: Str) -> History? {
   claim (result is not none) == ship.lots.has(name)
+
+  // A history agrees exactly with the report.
+  claim if result is some(past) {
+    past.at == ship.now and past.standing == outlook.standing(ship, name)
+  }
+
+  claim if result is some(past) {
+    end = if ship.lots[name].place is :finished(at) { at } else { ship.now }
+    are_unbroken(past.stays, past.standing.origin.hauled_at, end)
+      and add_up_to(past.stays, past.standing.exposure)
+      and are_all_lost(past.losses, ship.policy, past.standing.exposure.points)
+  }
 
   // A trace leaves out no lot that the fish reached, and names none that it didn't.
   claim if result is some(past) {

@@ -1,4 +1,3 @@
-import ./policy { Policy }
 import ./samples { all_of, part_of, sample_factory, sample_policy }
 
 fn history_of(ship: Factory, name: Str) -> History { of(ship, name) else panic("no such lot") }

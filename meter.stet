@@ -28,6 +28,11 @@ pub spec fn Exposure.is_fair_since(self, earlier: Exposure, policy: Policy) -> B
 
 pub spec fn Exposure.is_fair(self, policy: Policy) -> Bool { @is_fair_since(Exposure {}, policy) }
 
+// It differs from `earlier` only if more minutes have been counted.
+pub spec fn Exposure.goes_on_from(self, earlier: Exposure) -> Bool {
+  self == earlier or @counted() > earlier.counted()
+}
+
 internal fn Exposure.plus(self, other: Exposure) -> Exposure {
   Exposure {
     points: @points + other.points,
