@@ -1,6 +1,6 @@
 # Frozen Catch Grade Clock
 
-Fish on a trawler loses grade while it waits to be frozen, and whenever it warms again. This Stet library charges each lot for every minute since hauling, and carries that exposure onto batches, blocks and pallets. A small command shows present grades, and which fish will drop a grade first.
+Fish on a trawler loses grade while it waits to be frozen, and whenever it warms again. This Stet library charges each lot for every minute since hauling, and carries that exposure onto batches, blocks and pallets. A small command shows present grades, which fish will drop a grade first, and how any lot came by its grade.
 
 ## The command
 
@@ -24,6 +24,41 @@ P1   pallet  hold  -24  Superior  210.285    240  2d01h32m  H1      5h30m       
 *Drops in* assumes that the lot stays where it is, at the room's present rate, even if the reading is about to run out. *Haul* is where the lot's worst fish came from, *Counted* is the time since that haul, and *Missing* is how much of it had no temperature.
 
 Without `--at`, the report is for now. `--all` adds the lots that are used up or finished. A mistake in a file stops the report, and exits with 1. A wrong option exits with 2, and a failed write with 3.
+
+## A lot's history
+
+`--history LOT` prints that lot's history in place of the report, even if it's used up or finished. With `--history H2`, the command above prints:
+
+```text
+History of H2 at 2027-01-05T11:30:00Z
+Lot  Kind  Room       °C  Grade       Spent  Limit  Drops in  Haul  Counted  Missing
+H2   haul  deck  missing  Production    510    900     2h11m  H2      3h30m    1h30m
+
+Path of its worst fish: 1 stay
+From                  Lot  Room  Warmest  Counted  Missing  Points  Total
+2027-01-05T08:00:00Z  H2   deck      6.5    3h30m    1h30m     510    510
+
+Lost on that path: 2 grades
+Grade     Lost at               Lot  Room
+Superior  2027-01-05T10:01:00Z  H2   deck
+Standard  2027-01-05T11:21:00Z  H2   deck
+
+Made from: 1 haul
+Haul  Hauled at
+H2    2027-01-05T08:00:00Z
+
+Went into: 2 lots
+Lot  Kind    Room   °C  Grade       Spent  Limit  Drops in  Haul  Counted  Missing
+B1   batch   bin   1.5  Standard      360    480     2h01m  H1      5h30m       0m
+P1   pallet  hold  -24  Superior  210.285    240  2d01h32m  H1      5h30m       0m
+```
+
+- **The path** runs from the haul that the report names until the report's time, or until the lot was finished. Each row is a stay: an unbroken run of minutes charged to one lot in one room. *Warmest* is the highest temperature that one of them was charged by. *Counted*, *Missing* and *Points* are the stay's own, and *Total* is the exposure at its end.
+- **Lost at** is the first whole minute at which the total was above the grade's limit. The lot and room are those of the minute that took it over.
+- **Made from** has every haul whose fish is in the lot, worst or not, in the order hauled.
+- **Went into** has every other lot that has received its fish, in the order they were made. Those that are used up or finished are listed only with `--all`, but the fish is always followed through them.
+
+A lot that doesn't exist at that time exits with 1.
 
 ## The foreman's files
 
@@ -70,6 +105,8 @@ pub fn waiting_after_an_hour(policy_json: Str) -> List<Standing> {
 }
 ```
 
+`history.of(ship, "K1")` gives a lot's history as data, from a live factory or a replayed one, and `report.render_history` lays it out. For that, a factory keeps every haul, move and mix, and each change in a room's temperature.
+
 ## What's proved
 
 These hold for every policy. **Of a `Factory`,** for every call that returns:
@@ -87,6 +124,13 @@ These hold for every policy. **Of a `Factory`,** for every call that returns:
 - A lot is given the best grade whose limit it hasn't passed, and at a steady rate, its forecast is right to the minute.
 - The waiting list has exactly the lots that are aboard and outside the freezers and the hold, each once. The first to drop is at the front, and ties are in the order that the lots were made.
 
+**Of a history,** for every call that returns:
+
+- Every lot has one, with the same standing as in the report.
+- Its stays run from the time of that standing's haul until now, or until the lot was finished, without a gap or an overlap. Each has at least a minute. Their points, minutes and missing minutes add up to the lot's, and each total is the sum of the points so far.
+- It lists just the grades that the lot has lost, best first.
+- Every haul and mix is recorded, and a trace names just the hauls and lots that those mixes connect, with fish only travelling forward. Each is named once, in the order hauled or made. So another lot is made from a haul exactly when that haul went into it, counting finished lots.
+
 **Of a replay,** once the files have been read:
 
 - Each row up to the report's time is applied once, in its own minute and in time order, with ties in the order given. Applying a row changes no lot or room that it doesn't name. A replay fails only if the factory can't take one of those rows.
@@ -95,9 +139,11 @@ These hold for every policy. **Of a `Factory`,** for every call that returns:
 
 ## What's only tested or checked
 
-The proofs start at the parsed rows and stop at the standings. Reading the files and the options, handing them to the library, and the printed text are only tested. So is the absence of panics in reading, and in a `Factory` that you call yourself.
+The proofs start at the parsed rows and stop at the standings and histories. Reading the files and the options, handing them to the library, and the printed text are only tested. So is the absence of panics in reading, in making a history, and in a `Factory` that you call yourself.
 
-The tests run the whole command on generated policies and trips, with shuffled rows, seconds and mixed offsets. They compare each report with a minute-by-minute model's, and later reports with earlier ones. They also try damaged files, stray quotes in a column of notes, either minus, every character of Windows-1252, a full disk, a six-week trip with 600,000 readings, and adding the library to another project.
+Of a history, these are only tested: which lots and rooms its path goes through, how its minutes and points are shared among them, their warmest temperatures, when and where each grade was lost, and leaving out finished lots without `--all`.
+
+The tests run the whole command on generated policies and trips, with shuffled rows, seconds and mixed offsets. They compare each report, and every lot's history, with a minute-by-minute model's, and later reports with earlier ones. They also try damaged files, stray quotes in a column of notes, either minus, every character of Windows-1252, a full disk, a six-week trip with 600,000 readings, histories on such a trip with every haul going through one bin, and adding the library to another project.
 
 A policy's own rules are checked at run time, when it's read or built.
 

@@ -1,5 +1,5 @@
 #!/bin/sh
-# Adds the library to a project of someone else's, and grades a haul there.
+# Adds the library to a project of someone else's, and gets a haul's grade and history there.
 set -eu
 library=$(cd "$(dirname "$0")/.." && pwd)
 folder=$(mktemp -d)
@@ -11,6 +11,7 @@ stet add "$library" trawler/gradeclock
 
 cat > src/main.stet <<'END'
 import trawler/gradeclock { Factory }
+import trawler/gradeclock/history
 import trawler/gradeclock/outlook
 import trawler/gradeclock/policy { Policy }
 
@@ -24,10 +25,16 @@ fn main() {
   for standing in outlook.first_to_drop(ship, :waiting) {
     Console.print("{standing.lot} {standing.exposure.points}")
   }
+
+  ship.move("H1", "hold")
+  ship.advance(120)
+  past = history.of(ship, "H1") else panic("it was hauled")
+  for loss in past.losses { Console.print("{loss.grade.name} {loss.at} {loss.room}") }
 }
 END
 cp "$library/demo/policy.json" src/
 
 printed=$(stet run)
 echo "$printed"
-test "$printed" = "H1 120.0000"
+test "$printed" = "H1 120.0000
+Superior 101 hold"
