@@ -1,11 +1,11 @@
 # Notes
 
 ## Open questions for the owner
-None.
+- **Should an inspection ever give back a grade?** The ticket on inspections says that a lot takes the grade that was found. For a better grade than the lot has, that would lower its exposure, which SPEC.md and rules 1 and 2 forbid. So such an inspection changes no lot, and the command says so on standard error and still reports. If it should restore the grade, SPEC.md and those rules have to change first.
 
 ## Rules that must always hold
 1. A lot's exposure never goes down as time passes on the same records.
-2. A lost grade never comes back, however cold the fish gets. On the same files, a later report never shows less exposure or a better grade.
+2. A lost grade never comes back, however cold the fish gets, and whatever an inspection finds. On the same files, a later report never shows less exposure or a better grade.
 3. A mix takes the worst exposure among its ingredients, so repacking never hides bad fish.
 4. Every minute since hauling is counted exactly once.
 5. A minute with no temperature is charged at the cautious rate, and never costs less than a measured one.
@@ -15,6 +15,7 @@ None.
 9. A log gives the same report in either encoding, and with either minus.
 10. A history agrees exactly with the report. Its stays follow each other without a gap or an overlap, their points, minutes and missing minutes add up to the lot's, and it lists just the grades that the lot has lost.
 11. A trace leaves out no lot that the fish reached, and names none that it didn't. Another lot is made from a haul exactly when that haul went into it, with `--all`.
+12. An inspection changes only the lot that it names, and not those already made from it.
 
 ## Other rules
 - A report follows from the files that it's given. A late or corrected row may change a grade either way, and the command saves nothing. "Never decreases" is about time passing on the same records.
@@ -31,14 +32,17 @@ None.
 - If ingredients tie for the worst exposure, the mix takes its haul and minutes from the first, counting `all_of` before `part_of`. A lot that's added to keeps its own.
 - Names are compared exactly. A lot's name can't be used again, or given twice in one mix.
 - Lots that will drop in the same minute are listed in the order they were made. Lots that won't drop, or have no grade left, come last.
-- A log needs all of its columns, even if it has no rows. Other columns are ignored, and a row with too many or too few cells is refused.
+- A log needs all of its columns but `found_grade`, even if it has no rows. Other columns are ignored, and a row with too many or too few cells is refused.
 - A log's header decides its separator, which may also be a tab or a bar. Only semicolons go with decimal commas, and they need them.
 - U+2212 is a minus only at the start of a `celsius`. Anywhere else, such as in a name, it's left as it is.
 - The five bytes that Windows-1252 leaves undefined are read as Windows reads them, as the control characters with the same numbers.
 - A quoted cell may have several lines. But if one of them has a time next to a separator, the log is refused, since two stray quotes have probably swallowed a row.
-- Rows dated after the report's time must be well formed, but aren't applied. The command says how many there were.
+- Rows dated after the report's time must be well formed, but aren't applied, so their lots, rooms and grades aren't looked up. The command says how many there were.
 - The report's heading gives its time in UTC, and so does every time in a history.
 - A history's path follows the ingredient that the exposure came from, with ties as above. So adding worse fish to a lot replaces its earlier path.
 - A visit that was charged no minute has no row in a path, and doesn't split a stay. Nor does a move to the same room, or an add after which the lot keeps its own exposure.
+- An inspection that finds a worse grade sets the lot's exposure to the least that gives it, which is 0.0001 above the limit of the grade before. One that finds the lot's own grade changes nothing.
+- An inspection is compared with the lot's exposure at the start of its minute, after any earlier rows of that minute. Every grade is better than "below grade".
+- An inspection that changed the exposure is a stay of its own, even during a visit that was charged no minute. Two in one minute are two stays. One that changed nothing isn't in a history.
 - Fish only travels forward. What's added to a bin after a block was taken from it isn't in that block, even if both rows have the same time.
 - Fish may come back to a lot that it once left, but no lot is listed as having gone into itself.
