@@ -2,7 +2,7 @@
 // happens. Only `advance` charges for time, and everything else takes place at the present minute.
 pub module
 
-part mixing
+part inspecting, mixing
 
 import ./meter { Exposure, Meter, Minute, Reading }
 import ./policy { Celsius, Points, Policy }
@@ -40,6 +40,7 @@ pub type Refusal =
   | name_is_taken(Text)
   | no_ingredients
   | named_twice(Text)
+  | unknown_grade(Text)
 
 pub Refusal is Shown {
   fn text(self) -> Text {
@@ -51,12 +52,14 @@ pub Refusal is Shown {
       :name_is_taken(name) => "the name {name} has been used before"
       :no_ingredients => "a mix needs at least one ingredient"
       :named_twice(name) => "{name} is named twice"
+      :unknown_grade(name) => "the policy has no grade called {name}"
     }
   }
 }
 
 // Finished lots are kept, so that a name can't come back with a clean record. The arrivals, hauls
-// and mixes are kept for the lots' histories, each in the order that they happened.
+// and mixes are kept for the lots' histories, each in the order that they happened. `overruled`
+// has the inspections that found a grade which their lot had already lost.
 pub type Factory {
   pub readonly policy: Policy,
   pub readonly now: Minute,
@@ -65,6 +68,7 @@ pub type Factory {
   pub readonly arrivals: List<Arrival> = [],
   pub readonly hauls: List<Origin> = [],
   pub readonly mixes: List<Mix> = [],
+  pub readonly overruled: List<Inspection> = [],
 }
   claim @meters.size == @policy.rooms.size
   // Every minute since hauling is counted exactly once.

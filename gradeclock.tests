@@ -123,3 +123,56 @@ test "a mix that can't have happened is refused, and uses nothing up" {
   expect ship.add("older", [older]) fails :named_twice("older")
   expect ship.lots == two_hauls().lots
 }
+
+test "an inspection sets the least exposure of a worse grade, and the clock runs on" {
+  var ship = sample_factory()
+  ship.haul("H1", "deck")
+  ship.advance(35)
+  ship.inspect("H1", "B")
+  expect ship.points("H1") == 100.0001 and ship.overruled.is_empty()
+  ship.advance(36)
+  expect ship.exposure("H1") == Exposure {
+    points: 103.0001,
+    measured_minutes: 30,
+    missing_minutes: 6,
+    inspection_points: 25.0001,
+  }
+}
+
+test "an inspection reaches later mixes, but not earlier ones" {
+  var ship = two_hauls()
+  ship.repack("K1", :block, "hold", [part_of("older")])
+  ship.inspect("older", "B")
+  ship.repack("K2", :block, "hold", [all_of("newer"), all_of("older")])
+  expect ship.points("K1") == 20 and ship.points("newer") == 30
+  expect ship.points("K2") == 100.0001 and ship.lots["K2"].origin.haul == "older"
+}
+
+test "an inspection that finds the lot's own grade changes nothing" {
+  var ship = two_hauls()
+  (minute, grade) = each((20, "A"), (50, "B"))
+  ship.advance(minute)
+  before = copy ship
+  ship.inspect("newer", grade)
+  expect ship == before
+}
+
+test "an inspection never gives back a grade, and one that tries is noted" {
+  var ship = two_hauls()
+  (minute, grade) = each((50, "A"), (200, "A"), (200, "B"))
+  ship.advance(minute)
+  before = copy ship
+  ship.inspect("newer", grade)
+  expect ship.lots == before.lots
+  expect ship.overruled == [Inspection { lot: "newer", grade, at: minute }]
+}
+
+test "an inspection needs a lot that's aboard, and one of the policy's grades" {
+  var ship = two_hauls()
+  ship.finish("older")
+  before = copy ship
+  expect ship.inspect("H9", "B") fails :unknown_lot("H9")
+  expect ship.inspect("older", "B") fails :lot_is_finished("older")
+  expect ship.inspect("newer", "b") fails :unknown_grade("b")
+  expect ship == before
+}

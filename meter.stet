@@ -12,7 +12,12 @@ const last_minute = 4_223_371_679
 pub type Minute = Int where first_minute <= it <= last_minute
 
 // Each minute is in one of the two counts, depending on whether its temperature was known.
-pub data Exposure { points: Points = 0, measured_minutes: Int = 0, missing_minutes: Int = 0 }
+pub data Exposure {
+  points: Points = 0,
+  measured_minutes: Int = 0,
+  missing_minutes: Int = 0,
+  inspection_points: Points = 0,  // This is the part of `points` that inspections added.
+}
 
 pub spec fn Exposure.counted(self) -> Int { @measured_minutes + @missing_minutes }
 
@@ -38,6 +43,7 @@ internal fn Exposure.plus(self, other: Exposure) -> Exposure {
     points: @points + other.points,
     measured_minutes: @measured_minutes + other.measured_minutes,
     missing_minutes: @missing_minutes + other.missing_minutes,
+    inspection_points: @inspection_points + other.inspection_points,
   }
 }
 
@@ -46,6 +52,7 @@ internal fn Exposure.minus(self, other: Exposure) -> Exposure {
     points: @points - other.points,
     measured_minutes: @measured_minutes - other.measured_minutes,
     missing_minutes: @missing_minutes - other.missing_minutes,
+    inspection_points: @inspection_points - other.inspection_points,
   }
 }
 
