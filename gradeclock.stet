@@ -25,8 +25,16 @@ pub data Origin { haul: Text, hauled_at: Minute }
 
 // A step on the path of some fish, which came to be in `lot` and `room` having spent `carried`.
 // `previous` is the position of the step before it, or none if the fish had just been hauled. So
-// lots that have a past in common share its steps.
-pub data Arrival { lot: Text, room: Size, at: Minute, carried: Exposure, previous: Size? }
+// lots that have a past in common share its steps. An inspection that changes the exposure is a
+// step of no minutes, and the fish arrives again after it.
+pub data Arrival {
+  lot: Text,
+  room: Size,
+  at: Minute,
+  carried: Exposure,
+  previous: Size?,
+  is_inspection: Bool = false,
+}
 
 // `carried` is what the lot had spent when it came to this place. `arrival` is the position of its
 // worst fish's latest step, in the factory's arrivals.

@@ -7,19 +7,21 @@ import ./outlook { Standing }
 import ./policy { Celsius, Grade, Points, Policy }
 import ./tracing { reaches }
 
-// The minutes of `from..to`, which were all charged to one lot in one room.
+// The minutes of `from..to`, which were all charged to one lot in one room. An inspection that
+// changed the exposure is a stay too, and has no minutes.
 pub data Stay {
   from: Minute,
   to: Minute,
   lot: Text,
   room: Text,
-  warmest: Celsius?,   // This is none if every minute was missing.
+  warmest: Celsius?,   // This is none if no minute had a temperature.
   exposure: Exposure,  // This is the stay's own.
   total: Points,       // This is the whole path's, at the stay's end.
+  is_inspection: Bool = false,
 }
 
 // `at` is the first whole minute at which the path's total was above the grade's limit. The lot and
-// the room are those of the minute that took it over.
+// the room are those of the minute that took it over. If an inspection did, all three are its own.
 pub data Loss { grade: Grade, at: Minute, lot: Text, room: Text }
 
 pub data History {
@@ -72,6 +74,10 @@ spec fn is_followed_by(start: Arrival, next: Arrival) -> Bool {
     and (start.lot != next.lot or start.room != next.room)
 }
 
+fn are_one_stay(a: Arrival, b: Arrival) -> Bool {
+  a.lot == b.lot and a.room == b.room and not a.is_inspection and not b.is_inspection
+}
+
 // The arrivals that begin a lot's stays, in order. Its path runs on to `end`.
 fn stay_starts(ship: Factory, name: Str, end: Minute) -> List<Arrival> {
   proved require ship.exposure(name) is some(whole)
@@ -101,11 +107,8 @@ fn stay_starts(ship: Factory, name: Str, end: Minute) -> List<Arrival> {
     next = arrival.previous
 
     // A visit that was charged no minute isn't a stay, and doesn't split one.
-    if arrival.at == (starts.last()?.at else end) { continue }
-    if starts.last() is some(later) and later.lot == arrival.lot and later.room == arrival.room {
-      _ = starts.pop()
-    }
-
+    if not arrival.is_inspection and arrival.at == (starts.last()?.at else end) { continue }
+    if starts.last() is some(later) and are_one_stay(arrival, later) { _ = starts.pop() }
     starts.push(arrival)
   }
 
@@ -154,12 +157,18 @@ fn path(ship: Factory, name: Str) -> (List<Stay>, List<Loss>) {
       warmest: room_meter.warmest(start.at, to),
       exposure: spent.minus(start.carried),
       total: spent.points,
+      is_inspection: start.is_inspection,
     })
 
     for grade in ship.policy.grades[losses.size..ship.policy.grades_lost(spent.points)] {
       allowance = grade.limit - start.carried.points
-      at = room_meter.overspent_at(ship.policy, start.at, to, allowance)
-        else panic("a room's spells cost what its meter charged")
+      at = if start.is_inspection {
+        start.at
+      } else {
+        room_meter.overspent_at(ship.policy, start.at, to, allowance)
+          else panic("a room's spells cost what its meter charged")
+      }
+
       losses.push(Loss { grade, at, lot: start.lot, room })
     }
   }

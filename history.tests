@@ -97,3 +97,60 @@ test "one minute may cost several grades, and a stay may last ten thousand years
   expect losses_of(ship, "H1") == ["A -1036120319 H1 deck", "B -1036120319 H1 deck"]
   expect history_of(ship, "H1").stays.map(stay => stay.total) == [525_949_199_900_000]
 }
+
+test "an inspection is a stay of its own, which splits the one around it" {
+  var ship = sample_factory()
+  ship.haul("H1", "deck")
+  ship.advance(5)
+  ship.inspect("H1", "A")
+  ship.advance(10)
+  ship.inspect("H1", "B")
+  ship.advance(15)
+  ship.inspect("H1", "A")
+  ship.advance(100)
+  expect outline(ship, "H1") == ["0..10 H1 deck", "10..10 H1 deck", "10..100 H1 deck"]
+  expect losses_of(ship, "H1") == ["A 10 H1 deck", "B 84 H1 deck"]
+  expect history_of(ship, "H1").stays[1] == Stay {
+    from: 10,
+    to: 10,
+    lot: "H1",
+    room: "deck",
+    warmest: none,
+    exposure: Exposure { points: 80.0001, inspection_points: 80.0001 },
+    total: 100.0001,
+    is_inspection: true,
+  }
+}
+
+test "an inspection is on the path even if its lot or its room was charged no minute" {
+  var ship = sample_factory()
+  ship.haul("H1", "bin")
+  ship.advance(5)
+  ship.repack("K1", :block, "deck", [part_of("H1")])
+  ship.inspect("K1", "B")
+  expect outline(ship, "H1") == ["0..5 H1 bin"]
+  ship.add("H1", [all_of("K1")])
+  ship.advance(10)
+  expect outline(ship, "K1") == ["0..5 H1 bin", "5..5 K1 deck"]
+  expect outline(ship, "H1") == ["0..5 H1 bin", "5..5 K1 deck", "5..10 H1 bin"]
+  expect losses_of(ship, "H1") == ["A 5 K1 deck"]
+}
+
+test "two inspections in a minute are two stays, and the highest limits don't overflow" {
+  grades: List<Grade> = [
+    Grade { name: "A", limit: 0 },
+    Grade { name: "B", limit: 99_999_999_999_999.9999 },
+    Grade { name: "C", limit: 100_000_000_000_000 },
+  ]
+  var ship =
+    Factory.new(Policy { ..sample_policy(), cautious_rate: 100_000, grades }, -1_036_120_320)
+  ship.haul("H1", "deck")
+  ship.inspect("H1", "B")
+  ship.inspect("H1", "C")
+  expect outlook.standing(ship, "H1").grade?.name == "C"
+  ship.advance(4_223_371_679)
+  expect losses_of(ship, "H1")
+    == ["A -1036120320 H1 deck", "B -1036120320 H1 deck", "C -1036120319 H1 deck"]
+  expect history_of(ship, "H1").stays.map(stay => stay.total)
+    == [0.0001, 100_000_000_000_000, 625_949_199_900_000]
+}

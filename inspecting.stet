@@ -19,5 +19,8 @@ pub fn Factory.inspect(edit self, name: Str, grade: Str) fails Refusal {
 
   added = @policy.grades[found - 1].limit + 0.0001 - before.points
   carried = before.plus(Exposure { points: added, inspection_points: added })
-  @lots[name] = Lot { ..lot, carried, place: @entering(stay.room) }
+  step = Arrival { lot: name, room: stay.room, at: @now, carried: before, previous: lot.arrival }
+  @arrivals.push(Arrival { ..step, is_inspection: true })
+  @arrivals.push(Arrival { ..step, carried, previous: @arrivals.size - 1 })
+  @lots[name] = Lot { ..lot, carried, place: @entering(stay.room), arrival: @arrivals.size - 1 }
 }

@@ -101,7 +101,7 @@ fn stay_row(stay: Stay) -> List<Text> {
     time_cell(stay.from),
     stay.lot,
     stay.room,
-    temperature_cell(stay.warmest),
+    if stay.is_inspection { "inspected" } else { temperature_cell(stay.warmest) },
     span(exposure.measured_minutes + exposure.missing_minutes),
     span(exposure.missing_minutes),
     exposure.points.text().without_trailing_zeros(),
