@@ -4,6 +4,10 @@ part of gradeclock
 // An inspection at the minute `at`, which found `lot` to be of `grade`.
 pub data Inspection { lot: Text, grade: Text, at: Minute }
 
+pub spec fn Factory.has_grade(self, name: Str) -> Bool {
+  @policy.grades.any(grade => grade.name == name)
+}
+
 fn Factory.find_grade(self, name: Str) -> Size {
   @policy.grades.find_where(grade => grade.name == name) else fail Refusal.unknown_grade(name)
 }

@@ -16,6 +16,7 @@ pub type Event =
   | repack(lot: Text, product: Product, room: Text, ingredients: List<Ingredient>)
   | add(lot: Text, ingredients: List<Ingredient>)
   | finish(lot: Text)
+  | inspect(lot: Text, grade: Text)
 
 pub data Entry { line: Size, time: Timestamp, event: Event }
 pub data Refused { entry: Entry, reason: Refusal }
@@ -37,6 +38,7 @@ pub spec fn can_happen(ship: Factory, event: Event) -> Bool {
     :add(lot, ingredients) =>
       ship.is_aboard(lot) and ship.can_mix(ingredients) and ingredients.all(each => each.lot != lot)
     :finish(lot) => ship.is_aboard(lot)
+    :inspect(lot, grade) => ship.is_aboard(lot) and ship.has_grade(grade)
   }
 }
 
@@ -57,6 +59,7 @@ pub spec fn has_happened(ship: Factory, event: Event, before: Factory) -> Bool {
     :add(lot, ingredients) => has_taken_in(ship, lot, ingredients, before)
       and every room: Text { ship.is_in(lot, room) == before.is_in(lot, room) }
     :finish(lot) => ship.has_just_finished(lot, before) and ship.changes_only(lot, before)
+    :inspect(lot, _) => ship.changes_only(lot, before)
   }
 }
 
@@ -104,6 +107,7 @@ pub fn apply(edit ship: Factory, event: Event) fails Refusal {
     :repack(lot, product, room, ingredients) => ship.repack(lot, product, room, ingredients)
     :add(lot, ingredients) => ship.add(lot, ingredients)
     :finish(lot) => ship.finish(lot)
+    :inspect(lot, grade) => ship.inspect(lot, grade)
   }
 }
 

@@ -13,6 +13,8 @@ pub table Problem      | message: Str {
   needs_room           | "this action needs a room"
   takes_no_room        | "this action takes no room"
   takes_no_ingredients | "this action takes nothing in all_of or part_of"
+  needs_grade          | "this action needs a found_grade"
+  takes_no_grade       | "this action takes no found_grade"
   hides_a_row          | "a quote isn't closed until a later row"
 }
 
@@ -28,6 +30,7 @@ table Action | has_room: Bool | has_ingredients: Bool {
   pallet     | true           | true
   add        | false          | true
   finish     | false          | false
+  inspect    | false          | false
 }
 
 // Spaces separate the names in a list of ingredients.
@@ -35,7 +38,16 @@ type LotName = Text where it.words().count() == 1, "must be one word"
 
 // Both logs have this column, beside their own.
 data Timed { time: Timestamp }
-data HandlingRow { action: Action, lot: LotName, room: Text, all_of: Text, part_of: Text }
+
+data HandlingRow {
+  action: Action,
+  lot: LotName,
+  room: Text,
+  all_of: Text,
+  part_of: Text,
+  found_grade: Text = "",
+}
+
 data TemperatureRow { room: Name, celsius: Celsius? }
 
 Timed is csv.Csv
@@ -47,8 +59,8 @@ fn HandlingRow.ingredients(self) -> List<Ingredient> {
     + @part_of.words().map(lot => Ingredient { lot, is_used_up: false })
 }
 
-// A cell that the action has no use for is refused, since it may stand for a move or a mix that
-// would otherwise go uncharged.
+// A cell that the action has no use for is refused, since it may stand for a move, a mix or an
+// inspection that would otherwise go uncharged.
 fn HandlingRow.event(self) -> Event {
   ingredients = @ingredients()
   if @action.has_room and @room.is_empty() { fail Problem.needs_room }
@@ -56,6 +68,9 @@ fn HandlingRow.event(self) -> Event {
   if not @action.has_ingredients and not ingredients.is_empty() {
     fail Problem.takes_no_ingredients
   }
+
+  if @action == :inspect and @found_grade.is_empty() { fail Problem.needs_grade }
+  if @action != :inspect and not @found_grade.is_empty() { fail Problem.takes_no_grade }
 
   match @action {
     :haul => :haul(@lot, @room)
@@ -65,6 +80,7 @@ fn HandlingRow.event(self) -> Event {
     :pallet => :repack(@lot, :pallet, @room, ingredients)
     :add => :add(@lot, ingredients)
     :finish => :finish(@lot)
+    :inspect => :inspect(@lot, @found_grade)
   }
 }
 
@@ -132,7 +148,7 @@ fn read_entries<Row: csv.Csv + Owned>(
   // A Norwegian spreadsheet separates its cells with semicolons, and writes a decimal comma.
   separator = separator_of(text)
   decimal_mark: csv.DecimalMark = if separator == ';' { :comma } else { :point }
-  options = csv.RecordOptions { trim_cells: true, decimal_mark }
+  options = csv.RecordOptions { allow_missing: ["found_grade"], trim_cells: true, decimal_mark }
 
   var reader = csv.named_reader(text, separator), entries = List<Entry>()
   if hides_a_row(reader.names, separator) {

@@ -30,6 +30,27 @@ test "a row that doesn't fit its action is refused" {
   expect refusal_of("fry,H1,deck,,").contains("action")
 }
 
+fn graded_event_in(cells: Str) -> Event {
+  read_handling("time,action,lot,room,all_of,part_of,found_grade\n{noon},{cells}\n")[0].event
+}
+
+test "an inspection has a grade and nothing else, and no other action has one" {
+  expect graded_event_in("inspect,H1,,,, Klasse 2 ") == :inspect("H1", "Klasse 2")
+  expect graded_event_in("haul,H1,deck,,, ") == :haul("H1", "deck")
+  expect event_in("inspect,H1,,,") fails BadRow { line: 2, problem: :needs_grade }
+  (cells, problem) = each(
+    ("inspect,H1,,,, ", Problem.needs_grade),
+    ("inspect,H1,deck,,,B", Problem.takes_no_room),
+    ("inspect,H1,,H2,,B", Problem.takes_no_ingredients),
+    ("inspect,H1,,,H2,B", Problem.takes_no_ingredients),
+    ("haul,H1,deck,,,B", Problem.takes_no_grade),
+    ("block,K1,hold,H1,,B", Problem.takes_no_grade),
+    ("add,K1,,H1,,B", Problem.takes_no_grade),
+    ("finish,H1,,,,B", Problem.takes_no_grade),
+  )
+  expect graded_event_in(cells) fails BadRow(row) and row == BadRow { line: 2, problem }
+}
+
 test "temperatures are read from a Norwegian spreadsheet" {
   entries =
     read_temperatures("\u{feff}time;room;celsius\r\n{noon};hold;-24,5\r\n;;\r\n{noon};deck;\r\n")

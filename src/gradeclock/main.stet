@@ -1,6 +1,6 @@
 // The command, which reads the foreman's three files and prints the report, or a lot's history.
 import cli
-import gradeclock { Refusal }
+import gradeclock { Inspection, Refusal }
 import io
 import system
 import time { Timestamp }
@@ -13,7 +13,7 @@ import gradeclock/report
 // Shows each lot's present grade, and which waiting fish will drop a grade first.
 data Options {
   policy: cli.File,        // the rates, grades and rooms, in JSON
-  handling: cli.File,      // the log of hauls, moves and repacking, in CSV
+  handling: cli.File,      // the log of hauls, moves, repacking and inspections, in CSV
   temperatures: cli.File,  // the log of room temperatures, in CSV
   at: Timestamp?,          // report as of this time and not now, as in 2027-01-05T12:30:00+01:00
   all: Bool,               // also list the lots that are used up or finished
@@ -58,6 +58,11 @@ fn read_log(file: cli.File) -> Text {
   if bytes.utf8() is some(text) { text } else { from_windows_1252(bytes) }
 }
 
+fn overruled_note(found: Inspection) -> Text {
+  at = Timestamp.of(Moment.from_seconds(found.at * 60))
+  "{found.lot} was found to be {found.grade} at {at}, but a lost grade never comes back"
+}
+
 fn make_report(options: Options) -> Text {
   (policy_text, handling_text, temperature_text) =
     (read_policy(options.policy), read_log(options.handling), read_log(options.temperatures))
@@ -83,6 +88,10 @@ fn make_report(options: Options) -> Text {
     }
 
     fail bad_input(file, "line {refused.entry.line}: {refused.reason}")
+  }
+
+  for inspection in ship.overruled {
+    io.print_error("gradeclock: {system.unquoted_line(overruled_note(inspection))}")
   }
 
   lot = options.history else return report.render(ship, shows_finished: options.all)

@@ -534,3 +534,145 @@ test "a block has only what its bin held when it was taken, and may go back in" 
     expect names_in(run_history("H1", "07:30:00", "--all"), :went_into) == ["K1", "K2"]
   })
 }
+
+// Gives the demo's handling log a found_grade column, and one more row, which is on line 11 unless
+// it's put first.
+fn write_graded(time: Str, cells: Str, is_first: Bool = false) {
+  var lines: List<Text> = demo_handling.lines().map(line => "{line},\n")
+  lines[0] = "time,action,lot,room,all_of,part_of,found_grade\n"
+  lines.insert(if is_first { 1 } else { lines.size }, "2027-01-05T{time}Z,{cells}\n")
+  write_file("handling.csv", lines.join(""))
+}
+
+// The lot's row of the report.
+fn row_of(lot: Str, at: Str = "11:30:00") -> Text {
+  printed = without_padding(run_command("{files} --at 2027-01-05T{at}Z").stdout)
+  printed.lines().first_where(line => line.starts_with("{lot} ")) else panic("it isn't listed")
+}
+
+test "a haul that's found to be bruised takes that grade" with scenarios {
+  expected = """
+    History of H3 at 2027-01-05T11:30:00Z
+    Lot  Kind  Room       °C  Grade        Spent  Limit  Drops in  Haul  Counted  Missing
+    H3   haul  deck  missing  Standard  300.0001    480     1h00m  H3        30m      30m
+
+    Path of its worst fish: 3 stays
+    From                  Lot  Room    Warmest  Counted  Missing    Points     Total
+    2027-01-05T11:00:00Z  H3   deck    missing      10m      10m        30        30
+    2027-01-05T11:10:00Z  H3   deck  inspected       0m       0m  210.0001  240.0001
+    2027-01-05T11:10:00Z  H3   deck    missing      20m      20m        60  300.0001
+
+    Lost on that path: 1 grade
+    Grade     Lost at               Lot  Room
+    Superior  2027-01-05T11:10:00Z  H3   deck
+
+    Made from: 1 haul
+    Haul  Hauled at
+    H3    2027-01-05T11:00:00Z
+
+    Went into: 0 lots
+
+    """
+  with_demo(() => {
+    before = without_padding(run_demo().stdout)
+    write_graded("11:10:00", "inspect,H3,,,,Standard")
+    expect run_history("H3", "11:30:00") == CommandResult { stdout: expected }
+    expect without_padding(run_demo().stdout)
+      == before.replace("Superior 90 240 51m", "Standard 300.0001 480 1h00m")
+    expect row_of("H3", at: "11:09:59") == "H3 haul deck missing Superior 27 240 1h12m H3 9m 9m"
+  })
+}
+
+test "an inspection may cost two grades as the fish is hauled" with scenarios {
+  with_demo(() => {
+    write_graded("11:00:00", "inspect,H3,,,,Production")
+    expect row_of("H3") == "H3 haul deck missing Production 570.0001 900 1h50m H3 30m 30m"
+    ran = run_history("H3", "11:30:00")
+    expect rows_of(ran, :path) == [
+      "11:00:00Z H3 deck inspected 0m 0m 480.0001 480.0001",
+      "11:00:00Z H3 deck missing 30m 30m 90 570.0001",
+    ]
+    expect rows_of(ran, :lost) == ["Superior 11:00:00Z H3 deck", "Standard 11:00:00Z H3 deck"]
+  })
+}
+
+test "finding the grade that a lot has changes nothing" with scenarios {
+  with_demo(() => {
+    before = (run_demo(), run_history("B1", "11:30:00"))
+    write_graded("11:20:00", "inspect,B1,,,,Standard")
+    expect (run_demo(), run_history("B1", "11:30:00")) == before
+  })
+}
+
+test "finding a grade that a lot has lost changes nothing, and the command says so" with scenarios {
+  stderr = "gradeclock: B1 was found to be Superior at 2027-01-05T11:20:00Z, "
+    + "but a lost grade never comes back\n"
+  options = each("--all", "--history B1")
+  with_demo(() => {
+    before = run_demo(options)
+    write_graded("11:20:30", "inspect,B1,,,,Superior")
+    expect run_demo(options) == CommandResult { stdout: before.stdout, stderr }
+  })
+}
+
+test "an inspection of a lot that's right on its limit costs the least there is" with scenarios {
+  with_demo(() => {
+    write_graded("10:00:00", "inspect,H2,,,,Standard")
+    expect row_of("H2") == "H2 haul deck missing Production 510.0001 900 2h10m H2 3h30m 1h30m"
+    ran = run_history("H2", "11:30:00")
+    expect rows_of(ran, :path)[1] == "10:00:00Z H2 deck inspected 0m 0m 0.0001 240.0001"
+    expect rows_of(ran, :lost) == ["Superior 10:00:00Z H2 deck", "Standard 11:20:00Z H2 deck"]
+  })
+}
+
+test "a pallet takes on what its block was found to be" with scenarios {
+  with_demo(() => {
+    write_graded("10:00:00", "inspect,K1,,,,Standard")
+    expect row_of("P1") == "P1 pallet hold -24 Standard 240.6301 480 16d14h57m H1 5h30m 0m"
+    ran = run_history("P1", "11:30:00")
+    expect rows_of(ran, :path) == [
+      "06:00:00Z H1 deck 5 30m 0m 60 60",
+      "06:30:00Z H1 bin 2 30m 0m 30 90",
+      "07:00:00Z K1 freezer -34 3h00m 0m 0.18 90.18",
+      "10:00:00Z K1 freezer inspected 0m 0m 149.8201 240.0001",
+      "10:00:00Z K1 freezer -35 30m 0m 0.03 240.0301",
+      "10:30:00Z P1 hold -24 1h00m 0m 0.6 240.6301",
+    ]
+    expect rows_of(ran, :lost) == ["Superior 10:00:00Z K1 freezer"]
+  })
+}
+
+test "an inspection reaches a block of the same time only from a row above it" with scenarios {
+  (is_first, block) = each((false, "Superior 90.03 "), (true, "Standard 240.0301 "))
+  with_demo(() => {
+    write_graded("07:00:00", "inspect,H1,,,,Standard", is_first)
+    expect row_of("H1", at: "07:30:00").starts_with("H1 haul bin 2 Standard 270.0001 ")
+    expect row_of("K1", at: "07:30:00").starts_with("K1 block freezer -34 {block}")
+  })
+}
+
+test "an inspection that can't have been made is refused" with scenarios {
+  (cells, message) = each(
+    ("inspect,H3,,,,standard", "the policy has no grade called standard"),
+    ("inspect,H3,,,,", "this action needs a found_grade"),
+    ("inspect,H3,deck,,,Standard", "this action takes no room"),
+    ("inspect,K1,,,,Standard", "K1 was already used up or finished"),
+    ("inspect,H9,,,,Standard", "there's no lot called H9 at that time"),
+    ("move,H3,bin,,,Standard", "this action takes no found_grade"),
+  )
+  with_demo(() => {
+    write_graded("11:20:00", cells)
+    expect run_demo() == refusal("handling.csv: line 11: {message}")
+  })
+}
+
+test "an inspection after the report's time needs a grade, but it isn't looked up" with scenarios {
+  with_demo(() => {
+    before = run_demo()
+    write_graded("11:30:01", "inspect,H3,,,,standard")
+    stderr = "gradeclock: left out 1 row dated after 2027-01-05T11:30:00Z\n"
+    expect run_demo() == CommandResult { stdout: before.stdout, stderr }
+    write_graded("11:30:01", "inspect,H3,,,,")
+    expect run_demo() == refusal("handling.csv: line 11: this action needs a found_grade")
+  })
+}
