@@ -37,14 +37,15 @@ test "every time that can be written has a minute" {
   expect minute_of(Timestamp.parse("9999-12-31T23:59:59Z")) == 4_223_371_679
 }
 
-// A slow model of the sample policy, which charges every lot one minute at a time, in hundredths.
+// A slow model of the sample policy, which charges every lot one minute at a time, in
+// ten-thousandths.
 table Weather | celsius: Celsius? | cost: Int {
   arctic      | -30               | 0
-  frozen      | -18               | 1
-  chilled     | 0                 | 100
-  mild        | 10                | 200
-  hot         | 25                | 300
-  unknown     | none              | 300
+  frozen      | -18               | 100
+  chilled     | 0                 | 10_000
+  mild        | 10                | 20_000
+  hot         | 25                | 30_000
+  unknown     | none              | 30_000
 }
 
 type Spot = deck | bin | freezer | hold
@@ -58,6 +59,7 @@ type Step =
   | finish(u8)
   | repack(Spot, u8, Bool, u8, Bool)
   | add(u8, u8, Bool)
+  | inspect(u8, is_bruised: Bool)
 
 data Bill { cost: Int = 0, measured: Int = 0, missing: Int = 0 }
 data Fish { name: Text, spot: Spot?, bill: Bill = Bill {} }
@@ -137,11 +139,16 @@ fn Model.perform(edit self, step: Step) -> Event? {
       ingredient = @pour(from, into, is_used_up)
       Event.add(@fish[into].name, [ingredient])
     }
+    :inspect(choice, is_bruised) => {
+      edit fish = @fish[try @pick(choice)]
+      if is_bruised and model_grade(fish.bill.cost) == "A" { fish.bill.cost = 1_000_001 }
+      Event.inspect(fish.name, if is_bruised { "B" } else { "A" })
+    }
   }
 }
 
 fn model_grade(cost: Int) -> Str? {
-  if cost <= 10_000 { "A" } else if cost <= 30_000 { "B" } else { none }
+  if cost <= 1_000_000 { "A" } else if cost <= 3_000_000 { "B" } else { none }
 }
 
 fn Model.expect_matches(self, ship: Factory, fish: Fish) {
@@ -155,7 +162,7 @@ fn Model.expect_matches(self, ship: Factory, fish: Fish) {
   expect listed.size == 1
   shown = listed[0]
   Bill { cost, measured, missing } = fish.bill
-  expect shown.exposure.points.units == cost * 100
+  expect shown.exposure.points.units == cost
   expect shown.exposure.measured_minutes == measured and shown.exposure.missing_minutes == missing
   expect shown.grade?.name == model_grade(cost)
 

@@ -147,22 +147,23 @@ fn without_padding(text: Str) -> Text {
   text.split('\n').map(line => line.words().list().join(" ")).join("\n")
 }
 
-test "any policy and trip give the model's reports" (seed: u32) with scenarios {
-  trip = any_trip(seed, rows: 50)
+test "any policy and trip give the model's reports" (seed: u32, is_inspected: Bool) with scenarios {
+  trip = any_trip(seed, rows: 50, is_inspected)
   with_trip(trip, () => {
     for checkpoint in trip.checkpoints {
       ran = run_command("{files} --all --at {checkpoint.time}")
       rows = checkpoint.rows_left_out.with_noun("row", "rows")
       note = "gradeclock: left out {rows} dated after {trips.timestamp(checkpoint.ms)}\n"
-      expect ran.stderr == if checkpoint.rows_left_out > 0 { note } else { "" }
+      expect ran.stderr == (if checkpoint.rows_left_out > 0 { note } else { "" }) + checkpoint.notes
       expect without_padding(ran.stdout) == checkpoint.report
       expect ran.exit_code == 0
     }
   })
 }
 
-test "any policy and trip give the model's histories" (seed: u32) with scenarios {
-  trip = any_trip(seed, rows: 50)
+test "any policy and trip give the model's histories" (seed: u32, is_inspected: Bool)
+    with scenarios {
+  trip = any_trip(seed, rows: 50, is_inspected)
   with_trip(trip, () => {
     for checkpoint in trip.checkpoints {
       for inquiry in checkpoint.inquiries {
@@ -191,8 +192,9 @@ fn lots_in(printed: Str) -> Map<Text, Printed> {
 }
 
 // This doesn't ask the model, so it would notice a rule that the model and the code both get wrong.
-test "on the same files, a later report is never better" (seed: u32) with scenarios {
-  trip = any_trip(seed, rows: 50)
+test "on the same files, a later report is never better" (seed: u32, is_inspected: Bool)
+    with scenarios {
+  trip = any_trip(seed, rows: 50, is_inspected)
   times = trip.checkpoints.flat_map(each => [each.ms, each.ms + 1, each.ms + 60_000]).sorted()
   with_trip(trip, () => {
     var earlier = Map<Text, Printed>()

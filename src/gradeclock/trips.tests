@@ -86,8 +86,9 @@ fn Rules.rate(self, temperature: Int?) -> Int {
 
 data Sample { minute: Int, room: Int, degrees: Int? }
 
-// One minute of a bill. `total` is what had been spent at its end.
-data Charge { minute: Int, lot: Text, room: Int, degrees: Int?, total: Int }
+// One minute of a bill, or an inspection, which made a `change`. `total` is what had been spent at
+// its end.
+data Charge { minute: Int, lot: Text, room: Int, degrees: Int?, total: Int, change: Int? = none }
 
 data Bill {
   haul: Text,
@@ -107,7 +108,14 @@ data Fish {
   received: Set<Text> = Set(),
 }
 
-data Boat { rules: Rules, minute: Int, samples: List<Sample> = [], fish: List<Fish> = [] }
+// `notes` is what the command should say about the inspections that found a better grade.
+data Boat {
+  rules: Rules,
+  minute: Int,
+  samples: List<Sample> = [],
+  fish: List<Fish> = [],
+  notes: Text = "",
+}
 
 fn Boat.temperature(self, room: Int) -> Int? {
   newest = try @samples.last_where(each => each.room == room)
@@ -200,6 +208,25 @@ fn Boat.handle_any_lot(edit self, edit rng: Rng) -> Text {
   }
 }
 
+// Finds a lot that's aboard to be of any grade, and returns the cells, or none if there's no lot.
+fn Boat.inspect_any_lot(edit self, edit rng: Rng) -> Text? {
+  aboard = List.filled_by(@fish.size, i => i).filter(i => @fish[i].room is not none)
+  edit fish = @fish[try rng.choice(aboard)]
+  found = rng.below(@rules.limits.size)
+  least = if found == 0 { 0 } else { @rules.limits[found - 1] + 1 }
+  if fish.bill.spent > @rules.limits[found] {
+    @notes += "gradeclock: {fish.name} was found to be G{found} at {clock(@minute)}, "
+    @notes += "but a lost grade never comes back\n"
+  } else if fish.bill.spent < least {
+    (room, change) = (try fish.room, least - fish.bill.spent)
+    charge = Charge { minute: @minute, lot: fish.name, room, degrees: none, total: least, change }
+    fish.bill.charges.push(charge)
+    fish.bill.spent = least
+  }
+
+  "inspect,{fish.name},,,,G{found}"
+}
+
 data Line { title: Text, drops_in: Int?, text: Text }
 
 const titles: List<Text> = [
@@ -252,10 +279,15 @@ fn clock(minute: Int) -> Timestamp { timestamp(minute * minute_ms) }
 
 fn Boat.stay_line(self, charges: [Charge]) -> Text {
   (first, last) = (charges[0], charges[charges.size - 1])
+  place = "{clock(first.minute)} {first.lot} R{first.room}"
+  if first.change is some(change) {
+    return "{place} inspected 0m 0m {figure(change)} {figure(first.total)}\n"
+  }
+
   warmest = charges.filter_map(each => each.degrees).max().map(figure) else "missing"
   times = "{duration(charges.size)} {duration(charges.count(each => each.degrees is none))}"
   points = "{figure(charges.sum(each => @rules.rate(each.degrees)))} {figure(last.total)}"
-  "{clock(first.minute)} {first.lot} R{first.room} {warmest} {times} {points}\n"
+  "{place} {warmest} {times} {points}\n"
 }
 
 fn history_part(title: Str, noun: Str, headings: Str, lines: [Text]) -> Text {
@@ -265,13 +297,18 @@ fn history_part(title: Str, noun: Str, headings: Str, lines: [Text]) -> Text {
 
 fn Boat.history(self, fish: Fish, shows_finished: Bool) -> Text {
   var stays = List<Text>(), losses = List<Text>(), hauls = List<Text>(), lots = List<Text>()
-  for run in fish.bill.charges.chunks_by(each => (each.lot[..], each.room)) {
-    stays.push(@stay_line(run))
+  for run in fish.bill.charges.chunks_by(each => (each.lot[..], each.room, each.change is none)) {
+    if run[0].change is none {
+      stays.push(@stay_line(run))
+    } else {
+      for inspection in run { stays.push(@stay_line([inspection])) }
+    }
   }
 
   for grade, limit in @rules.limits {
     over = fish.bill.charges.first_where(each => each.total > limit) else continue
-    losses.push("G{grade} {clock(over.minute + 1)} {over.lot} R{over.room}\n")
+    minute = if over.change is none { over.minute + 1 } else { over.minute }
+    losses.push("G{grade} {clock(minute)} {over.lot} R{over.room}\n")
   }
 
   for other in @fish {
@@ -345,6 +382,7 @@ pub data Checkpoint {
   ms: Int,
   time: Text,
   rows_left_out: Int,
+  notes: Text,
   report: Text,
   inquiries: List<Inquiry>,
 }
@@ -352,7 +390,8 @@ pub data Checkpoint {
 // The checkpoints are in time order, and the last one is after every row.
 pub data Trip { policy: Text, handling: Text, temperatures: Text, checkpoints: List<Checkpoint> }
 
-pub fn any_trip(seed: Int, rows: Int) -> Trip {
+// Only a trip that `is_inspected` has a found_grade column.
+pub fn any_trip(seed: Int, rows: Int, is_inspected: Bool) -> Trip {
   var rng = random.new(seed)
 
   // It starts just before 1970, or just before Norway's clocks go back.
@@ -360,12 +399,15 @@ pub fn any_trip(seed: Int, rows: Int) -> Trip {
   var now = Timestamp.parse(start).moment().ms()
   var boat = Boat { rules: any_rules(edit rng), minute: now / minute_ms }
   var handling = List<Row>(), readings = List<Row>(), checkpoints = List<Checkpoint>()
+  (grade_column, no_grade) = if is_inspected { (",found_grade", ",") } else { ("", "") }
   for rows_left_out in reverse 0..rows {
-    if rng.chance(0.5) {
+    if is_inspected and rng.chance(0.2) and boat.inspect_any_lot(edit rng) is some(cells) {
+      shuffle_in(edit rng, edit handling, Row { ms: now, cells })
+    } else if rng.chance(0.5) {
       row = Row { ms: now, cells: boat.read_any_room(edit rng) }
       shuffle_in(edit rng, edit readings, row)
     } else {
-      row = Row { ms: now, cells: boat.handle_any_lot(edit rng) }
+      row = Row { ms: now, cells: boat.handle_any_lot(edit rng) + no_grade }
       shuffle_in(edit rng, edit handling, row)
     }
 
@@ -377,6 +419,7 @@ pub fn any_trip(seed: Int, rows: Int) -> Trip {
         ms,
         time: in_any_zone(edit rng, ms),
         rows_left_out,
+        notes: boat.notes,
         report: boat.report(),
         inquiries: boat.inquiries(),
       })
@@ -388,7 +431,7 @@ pub fn any_trip(seed: Int, rows: Int) -> Trip {
 
   Trip {
     policy: boat.rules.json(),
-    handling: write_log(edit rng, "time,action,lot,room,all_of,part_of", handling),
+    handling: write_log(edit rng, "time,action,lot,room,all_of,part_of{grade_column}", handling),
     temperatures: write_log(edit rng, "time,room,celsius", readings),
     checkpoints,
   }
