@@ -116,3 +116,29 @@ assert went_into == []
 
 # An hour costs the bin 20.02 in its first 40 minutes, and 20 in the rest.
 assert lost == [["A", "2027-01-01T01:39:00Z", "BIN", "deck"], ["B", "2027-01-01T05:00:00Z", "BIN", "deck"]]
+
+# On the same trip, the bin is inspected as each block is taken, and found to be one grade worse
+# every hour. So the policy has a grade for each hour, and an hour's later inspections change nothing.
+with open("policy.json") as file:
+    policy = json.load(file)
+
+policy["grades"] = [{"name": f"G{n}", "limit": 100 * (n + 1)} for n in range(HOURS + 1)]
+with open("policy.json", "w") as file:
+    json.dump(policy, file)
+
+with open("handling.csv") as file:
+    header, *rows = file.read().splitlines()
+
+with open("handling.csv", "w") as file:
+    file.write(f"{header},found_grade\n")
+    file.writelines(f"{row},\n" for row in rows)
+    for hour in range(HOURS):
+        file.writelines(f"{stamps[hour * 60 + n + 1]},inspect,BIN,,,,G{hour + 1}\n" for n in range(40))
+
+row, stays, lost, *_ = history(made[-1])
+inspections = [stay for stay in stays if stay[3] == "inspected"]
+assert len(stays) == HOURS * 41 + 1
+assert [stay[-1] for stay in inspections] == [f"{100 * (hour + 1)}.0001" for hour in range(HOURS)]
+assert sum(round(float(stay[-2]) * 10_000) for stay in stays) == round(float(row[-6]) * 10_000)
+assert lost == [[f"G{hour}", *stay[:3]] for hour, stay in enumerate(inspections)]
+assert row in [line.split() for line in run().splitlines()]
