@@ -81,7 +81,8 @@ pub type Factory {
   claim @meters.size == @policy.rooms.size
   // Every minute since hauling is counted exactly once.
   claim every _, lot in @lots { lot.is_fully_counted(@meters, @now) }
-  // Whatever its path, a lot has paid for its missing minutes, and for no more than it has counted.
+  // Whatever its path, a lot has paid for its missing minutes, and for no more than it has counted
+  // and inspections have added.
   claim every _, lot in @lots { lot.is_fairly_charged(@meters, @policy) }
   // A meter has run for no longer than the calendar has, so no sum overflows.
   claim every meter in @meters { meter.is_possible_at(@now, @policy) }
@@ -112,9 +113,14 @@ pub type Factory {
   claim every pub method { (old @lots).keys().is_prefix_of(@lots.keys()) }
 
 // Having spent `exposure` by the minute `at`, the fish has paid once for each minute since it
-// arrived.
+// arrived. If the step is an inspection, it has paid for that alone.
 pub spec fn Arrival.leads_to(self, at: Int, exposure: Exposure) -> Bool {
-  exposure.goes_on_from(@carried) and exposure.counted() - @carried.counted() == at - @at
+  exposure.counted() - @carried.counted() == at - @at
+    and if @is_inspection {
+      exposure.is_marked_up_from(@carried)
+    } else {
+      exposure.goes_on_from(@carried)
+    }
 }
 
 pub spec fn are_linked(arrivals: [Arrival]) -> Bool {
@@ -130,6 +136,7 @@ pub spec fn are_linked(arrivals: [Arrival]) -> Bool {
 
 spec fn Lot.follows_its_arrival(self, arrivals: [Arrival]) -> Bool {
   arrivals.get(@arrival) is some(latest)
+    and not latest.is_inspection
     and latest.leads_to(@origin.hauled_at + @carried.counted(), @carried)
 }
 
@@ -154,7 +161,7 @@ spec fn Lot.is_fairly_charged(self, meters: [Meter], policy: Policy) -> Bool {
   @carried.is_fair(policy)
     and if @place is :aboard(stay) {
       meters.get(stay.room) is some(meter)
-        and stay.meter_on_entry.is_fair(policy)
+        and stay.meter_on_entry.is_fair_since(Exposure {}, policy)
         and meter.total.is_fair_since(stay.meter_on_entry, policy)
     }
 }
@@ -273,6 +280,7 @@ pub spec fn Factory.has_record_of(self, name: Str, source: Str, before: Factory)
     and lot.origin == earlier.origin
     and @spent(name) == before.spent(source)
     and @missing(name) == before.missing(source)
+    and lot.carried.inspection_points == earlier.carried.inspection_points
 }
 
 // Lets time pass until `to`.

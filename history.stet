@@ -33,13 +33,18 @@ pub data History {
   went_into: List<Standing>,  // This includes the lots that are used up or finished.
 }
 
-// The stays run from `from` to `to` with no gap or overlap. Each has counted its own minutes, of
-// which it has at least one, and has added its own points to the total.
+// The stays run from `from` to `to` with no gap or overlap. Each has counted its own minutes, and
+// has added its own points to the total. An inspection has points and no minutes, and any other
+// stay has at least one minute.
 pub spec fn are_unbroken(stays: [Stay], from: Int, to: Int) -> Bool {
   (if stays.last() is some(last) { last.to == to } else { from == to })
     and every i in 0..stays.size {
       stay = stays[i]
-      stay.from < stay.to
+      (if stay.is_inspection {
+        stay.exposure.is_marked_up_from(Exposure {})
+      } else {
+        stay.from < stay.to and stay.exposure.inspection_points == 0
+      })
         and stay.exposure.counted() == stay.to - stay.from
         and if i == 0 {
           stay.from == from and stay.total == stay.exposure.points
@@ -54,6 +59,7 @@ pub spec fn add_up_to(stays: [Stay], exposure: Exposure) -> Bool {
   stays.sum(stay => stay.exposure.points.units) == exposure.points.units
     and stays.sum(stay => stay.exposure.measured_minutes) == exposure.measured_minutes
     and stays.sum(stay => stay.exposure.missing_minutes) == exposure.missing_minutes
+    and stays.sum(stay => stay.exposure.inspection_points.units) == exposure.inspection_points.units
     and (stays.last()?.total else 0) == exposure.points
 }
 
@@ -68,10 +74,16 @@ pub spec fn are_all_lost(losses: [Loss], policy: Policy, spent: Points) -> Bool 
   }
 }
 
+spec fn is_stay_until(start: Arrival, at: Int, exposure: Exposure) -> Bool {
+  (start.is_inspection or start.at < at) and start.leads_to(at, exposure)
+}
+
 spec fn is_followed_by(start: Arrival, next: Arrival) -> Bool {
-  start.at < next.at
-    and start.leads_to(next.at, next.carried)
-    and (start.lot != next.lot or start.room != next.room)
+  is_stay_until(start, next.at, next.carried)
+    and (start.lot != next.lot
+      or start.room != next.room
+      or start.is_inspection
+      or next.is_inspection)
 }
 
 fn are_one_stay(a: Arrival, b: Arrival) -> Bool {
@@ -86,7 +98,7 @@ fn stay_starts(ship: Factory, name: Str, end: Minute) -> List<Arrival> {
   claim (result.first()?.carried else exposure) == Exposure {}
   claim (result.first()?.at else end) == ship.lots[name].origin.hauled_at
   claim every i in 1..result.size { is_followed_by(result[i - 1], result[i]) }
-  claim if result.last() is some(last) { last.at < end and last.leads_to(end, exposure) }
+  claim if result.last() is some(last) { is_stay_until(last, end, exposure) }
 
   var starts = List<Arrival>(), next: Size? = ship.lots[name].arrival
   while next is some(position) {
@@ -101,7 +113,7 @@ fn stay_starts(ship: Factory, name: Str, end: Minute) -> List<Arrival> {
     }
 
     invariant every i in 1..starts.size { is_followed_by(starts[i], starts[i - 1]) }
-    invariant if starts.first() is some(last) { last.at < end and last.leads_to(end, exposure) }
+    invariant if starts.first() is some(last) { is_stay_until(last, end, exposure) }
 
     arrival = ship.arrivals[position]
     next = arrival.previous

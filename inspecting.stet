@@ -12,9 +12,63 @@ fn Factory.find_grade(self, name: Str) -> Size {
   @policy.grades.find_where(grade => grade.name == name) else fail Refusal.unknown_grade(name)
 }
 
+// The lot keeps its room, its haul and its minutes. If it had a better grade than `grade`, it's now
+// just over the limit of the grade before that. Otherwise it's as it was, and if it had lost that
+// grade, the inspection has been noted.
+pub spec fn Factory.has_inspected(self, name: Str, grade: Str, before: Factory) -> Bool {
+  lot = @lots.get(name) else return false
+  earlier = before.lots.get(name) else return false
+  (grades, had) = (@policy.grades, before.spent(name))
+  lot.origin == earlier.origin
+    and @missing(name) == before.missing(name)
+    and lot.place is :aboard(stay)
+    and earlier.place is :aboard(earlier_stay)
+    and stay.room == earlier_stay.room
+    and lot.carried.inspection_points.units - earlier.carried.inspection_points.units
+      == @spent(name) - had
+    and any i in 0..grades.size {
+      grades[i].name == grade
+        and (if i > 0 and had <= grades[i - 1].limit.units {
+          @spent(name) == grades[i - 1].limit.units + 1
+        } else {
+          lot == earlier and @arrivals == before.arrivals
+        })
+        and if had > grades[i].limit.units {
+          @overruled == before.overruled + [Inspection { lot: name, grade, at: @now }]
+        } else {
+          @overruled == before.overruled
+        }
+    }
+}
+
 // Gives a lot the grade that it was found to have, with the least exposure that gives that grade. A
 // lost grade never comes back, so finding a better one is only noted in `overruled`.
 pub fn Factory.inspect(edit self, name: Str, grade: Str) fails Refusal {
+  claim succeeds == ((old self).is_aboard(name) and @has_grade(grade))
+  claim if fails {
+    identical(self, old self)
+  } else {
+    @has_inspected(name, grade, before: old self)
+  }
+
+  // The fish can't then be sold as better than it was found, and the inspection doesn't cost it the
+  // grade that was found. Factory itself claims that no exposure goes down.
+  claim if succeeds {
+    any found in @policy.grades {
+      found.name == grade
+        and (@spent(name) <= found.limit.units) == ((old self).spent(name) <= found.limit.units)
+        and every better in @policy.grades {
+          if better.limit < found.limit { @spent(name) > better.limit.units }
+        }
+    }
+  }
+
+  // No other lot changes, even one that was made from this one, and nor does its path.
+  claim every other: Text { other == name or @spent(other) == (old self).spent(other) }
+  claim @changes_only(name, before: old self)
+  claim (old @arrivals).is_prefix_of(@arrivals)
+  claim @keeps_hauls_and_mixes(before: old self)
+
   (lot, stay) = @find_aboard(name)
   before = @exposure_of(lot)
   (found, present) = (@find_grade(grade), @policy.grades_lost(before.points))

@@ -59,7 +59,8 @@ pub spec fn has_happened(ship: Factory, event: Event, before: Factory) -> Bool {
     :add(lot, ingredients) => has_taken_in(ship, lot, ingredients, before)
       and every room: Text { ship.is_in(lot, room) == before.is_in(lot, room) }
     :finish(lot) => ship.has_just_finished(lot, before) and ship.changes_only(lot, before)
-    :inspect(lot, _) => ship.changes_only(lot, before)
+    :inspect(lot, grade) =>
+      ship.has_inspected(lot, grade, before) and ship.changes_only(lot, before)
   }
 }
 

@@ -21,21 +21,38 @@ pub data Exposure {
 
 pub spec fn Exposure.counted(self) -> Int { @measured_minutes + @missing_minutes }
 
-// Since `earlier`, each missing minute was paid for at the cautious rate, and none cost more.
+// Since `earlier`, each missing minute was paid for at the cautious rate, and none cost more. No
+// inspection added anything.
 pub spec fn Exposure.is_fair_since(self, earlier: Exposure, policy: Policy) -> Bool {
   measured = @measured_minutes - earlier.measured_minutes
   missing = @missing_minutes - earlier.missing_minutes
   rate = policy.cautious_rate.units
   measured >= 0
     and missing >= 0
+    and @inspection_points == earlier.inspection_points
     and rate * missing <= @points.units - earlier.points.units <= rate * missing + rate * measured
 }
 
-pub spec fn Exposure.is_fair(self, policy: Policy) -> Bool { @is_fair_since(Exposure {}, policy) }
+// The same holds of the whole exposure, apart from what inspections added. That's never more than
+// it takes to pass the highest limit there can be.
+pub spec fn Exposure.is_fair(self, policy: Policy) -> Bool {
+  inspected = Exposure { points: @inspection_points, inspection_points: @inspection_points }
+  0 <= @inspection_points <= 100_000_000_000_000.0001 and @is_fair_since(inspected, policy)
+}
 
 // It differs from `earlier` only if more minutes have been counted.
 pub spec fn Exposure.goes_on_from(self, earlier: Exposure) -> Bool {
-  self == earlier or @counted() > earlier.counted()
+  self == earlier
+    or (@counted() > earlier.counted() and @inspection_points == earlier.inspection_points)
+}
+
+// It's above `earlier`, and an inspection made all of the difference.
+pub spec fn Exposure.is_marked_up_from(self, earlier: Exposure) -> Bool {
+  added = @points.units - earlier.points.units
+  added > 0
+    and added == @inspection_points.units - earlier.inspection_points.units
+    and @measured_minutes == earlier.measured_minutes
+    and @missing_minutes == earlier.missing_minutes
 }
 
 internal fn Exposure.plus(self, other: Exposure) -> Exposure {
@@ -73,7 +90,7 @@ pub data Spell { from: Minute, to: Minute, temperature: Celsius? = none }
 pub data Meter { total: Exposure = Exposure {}, latest: Summary? = none, spells: List<Spell> = [] }
 
 pub spec fn Meter.is_possible_at(self, now: Minute, policy: Policy) -> Bool {
-  @total.is_fair(policy)
+  @total.is_fair_since(Exposure {}, policy)
     and @total.counted() <= now - first_minute
     and if @latest is some(latest) { latest.taken_at <= now }
 }
