@@ -1,6 +1,6 @@
 # Frozen Catch Grade Clock
 
-Fish on a trawler loses grade while it waits to be frozen, and whenever it warms again. This Stet library charges each lot for every minute since hauling, and carries that exposure onto batches, blocks and pallets. A small command shows present grades, which fish will drop a grade first, and how any lot came by its grade.
+Fish on a trawler loses grade while it waits to be frozen, and whenever it warms again. This Stet library charges each lot for every minute since hauling, and carries that exposure onto batches, blocks and pallets. An inspection can lower a grade too. A small command shows present grades, which fish will drop a grade first, and how any lot came by its grade.
 
 ## The command
 
@@ -53,8 +53,8 @@ B1   batch   bin   1.5  Standard      360    480     2h01m  H1      5h30m       
 P1   pallet  hold  -24  Superior  210.285    240  2d01h32m  H1      5h30m       0m
 ```
 
-- **The path** runs from the haul that the report names until the report's time, or until the lot was finished. Each row is a stay: an unbroken run of minutes charged to one lot in one room. *Warmest* is the highest temperature that one of them was charged by. *Counted*, *Missing* and *Points* are the stay's own, and *Total* is the exposure at its end.
-- **Lost at** is the first whole minute at which the total was above the grade's limit. The lot and room are those of the minute that took it over.
+- **The path** runs from the haul that the report names until the report's time, or until the lot was finished. Each row is a stay: an unbroken run of minutes charged to one lot in one room. *Warmest* is the highest temperature that one of them was charged by. *Counted*, *Missing* and *Points* are the stay's own, and *Total* is the exposure at its end. An inspection that changed the exposure is a stay of its own, with no minutes. Its *Warmest* says `inspected`, and its *Points* is the change.
+- **Lost at** is the first whole minute at which the total was above the grade's limit. The lot and room are those of the minute that took it over. A grade that an inspection cost was lost in the inspection's own minute, lot and room.
 - **Made from** has every haul whose fish is in the lot, worst or not, in the order hauled.
 - **Went into** has every other lot that has received its fish, in the order they were made. Those that are used up or finished are listed only with `--all`, but the fish is always followed through them.
 
@@ -78,9 +78,12 @@ An empty `celsius` means that the sensor has failed, and that minute is missing.
 | `move` | It goes to another room | `room` |
 | `batch`, `block`, `pallet` | It's made from other lots | `room`, and `all_of`, `part_of` or both |
 | `add` | Other lots are added to it | `all_of`, `part_of` or both |
+| `inspect` | It's found to be of one of the policy's grades | `found_grade` |
 | `finish` | It's landed, discarded or empty, and its clock stops | |
 
 `all_of` lists the lots that are used up, separated by spaces. What's left of a lot in `part_of` stays where it is, and keeps spending.
+
+A log without inspections may leave out the column `found_grade`. A lot that's found to be worse than its grade takes the grade that was found, with the least exposure that gives it, which is 240.0001 for the demo's Standard. Its clock runs on from there, and lots that were already made from it don't change. Finding the grade that it has changes nothing. **Nor does finding a better one,** since a lost grade never comes back. The command then names that inspection on standard error, and still prints the report.
 
 Times need seconds and an offset, so that a clock change can't repeat an hour. Rows may be in any order, and those with the same time apply from the top. A log may also use semicolons with decimal commas, as a Norwegian spreadsheet does. With any separator, a `celsius` may begin with a typographic minus (−, U+2212) in place of a hyphen. The report prints a hyphen.
 
@@ -105,7 +108,9 @@ pub fn waiting_after_an_hour(policy_json: Str) -> List<Standing> {
 }
 ```
 
-`history.of(ship, "K1")` gives a lot's history as data, from a live factory or a replayed one, and `report.render_history` lays it out. For that, a factory keeps every haul, move and mix, and each change in a room's temperature.
+`history.of(ship, "K1")` gives a lot's history as data, from a live factory or a replayed one, and `report.render_history` lays it out. For that, a factory keeps every haul, move and mix, each inspection that cost a grade, and each change in a room's temperature.
+
+`ship.inspect("K1", "Standard")` records an inspection. One that finds a grade which the lot has already lost doesn't fail, and is added to `ship.overruled`. An exposure's `inspection_points` is the part of its points that inspections added.
 
 ## What's proved
 
@@ -113,6 +118,7 @@ These hold for every policy. **Of a `Factory`,** for every call that returns:
 
 - A lot's exposure never goes down, and more exposure never gives a better grade. So a lost grade stays lost.
 - A mix has exactly the worst exposure among its ingredients, with that ingredient's haul and minutes. In a tie it takes the first one's, and a lot that's added to keeps its own. What's used up is finished in that minute, and what's left over stays where it was.
+- An inspection is accepted just if its lot is aboard and its grade is the policy's. If it finds a worse grade, the lot has the least exposure that gives it. Otherwise the lot is as it was, and finding a better grade is added to `overruled`. The lot keeps its room, haul and minutes, and no other lot changes, even one that was made from it.
 - A lot's counted minutes equal the time from its haul until now, or until it was finished. As time passes, each lot aboard pays for each minute once, at its room's rate. A move costs nothing.
 - No action moves, stops or charges a lot that it doesn't name, and a reading changes no lot. A finished lot never changes, and a refused action changes nothing.
 - A minute with no temperature is counted as missing and costs the cautious rate, and no measured minute costs more. Whatever its path, a lot has paid at least that rate for each of its missing minutes.
@@ -127,7 +133,7 @@ These hold for every policy. **Of a `Factory`,** for every call that returns:
 **Of a history,** for every call that returns:
 
 - Every lot has one, with the same standing as in the report.
-- Its stays run from the time of that standing's haul until now, or until the lot was finished, without a gap or an overlap. Each has at least a minute. Their points, minutes and missing minutes add up to the lot's, and each total is the sum of the points so far.
+- Its stays run from the time of that standing's haul until now, or until the lot was finished, without a gap or an overlap. An inspection has points and no minutes, and every other stay has at least a minute. Their points, minutes and missing minutes add up to the lot's, and each total is the sum of the points so far.
 - It lists just the grades that the lot has lost, best first.
 - Every haul and mix is recorded, and a trace names just the hauls and lots that those mixes connect, with fish only travelling forward. Each is named once, in the order hauled or made. So another lot is made from a haul exactly when that haul went into it, counting finished lots.
 
@@ -139,11 +145,11 @@ These hold for every policy. **Of a `Factory`,** for every call that returns:
 
 ## What's only tested or checked
 
-The proofs start at the parsed rows and stop at the standings and histories. Reading the files and the options, handing them to the library, and the printed text are only tested. So is the absence of panics in reading, in making a history, and in a `Factory` that you call yourself.
+The proofs start at the parsed rows and stop at the standings and histories. Reading the files and the options, handing them to the library, and the printed text are only tested, including the notes on overruled inspections. So is the absence of panics in reading, in making a history, and in a `Factory` that you call yourself.
 
-Of a history, these are only tested: which lots and rooms its path goes through, how its minutes and points are shared among them, their warmest temperatures, when and where each grade was lost, and leaving out finished lots without `--all`.
+Of a history, these are only tested: which lots and rooms its path goes through, which inspections are on it, how its minutes and points are shared among them, their warmest temperatures, when and where each grade was lost, and leaving out finished lots without `--all`.
 
-The tests run the whole command on generated policies and trips, with shuffled rows, seconds and mixed offsets. They compare each report, and every lot's history, with a minute-by-minute model's, and later reports with earlier ones. They also try damaged files, stray quotes in a column of notes, either minus, every character of Windows-1252, a full disk, a six-week trip with 600,000 readings, histories on such a trip with every haul going through one bin, and adding the library to another project.
+The tests run the whole command on generated policies and trips, with and without inspections, and with shuffled rows, seconds and mixed offsets. They compare each report, and every lot's history, with a minute-by-minute model's, and later reports with earlier ones. They also try damaged files, stray quotes in a column of notes, either minus, every character of Windows-1252, a full disk, a six-week trip with 600,000 readings, histories on such a trip with every haul going through one bin, the same with 40,320 inspections, and adding the library to another project.
 
 A policy's own rules are checked at run time, when it's read or built.
 

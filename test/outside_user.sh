@@ -28,6 +28,7 @@ fn main() {
 
   ship.move("H1", "hold")
   ship.advance(120)
+  ship.inspect("H1", "Production")
   past = history.of(ship, "H1") else panic("it was hauled")
   for loss in past.losses { Console.print("{loss.grade.name} {loss.at} {loss.room}") }
 }
@@ -37,4 +38,5 @@ cp "$library/demo/policy.json" src/
 printed=$(stet run)
 echo "$printed"
 test "$printed" = "H1 120.0000
-Superior 101 hold"
+Superior 101 hold
+Standard 120 hold"
