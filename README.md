@@ -117,14 +117,15 @@ pub fn waiting_after_an_hour(policy_json: Str) -> List<Standing> {
 These hold for every policy. **Of a `Factory`,** for every call that returns:
 
 - A lot's exposure never goes down, and more exposure never gives a better grade. So a lost grade stays lost.
-- A mix has exactly the worst exposure among its ingredients, with that ingredient's haul and minutes. In a tie it takes the first one's, and a lot that's added to keeps its own. What's used up is finished in that minute, and what's left over stays where it was.
-- An inspection is accepted just if its lot is aboard and its grade is the policy's. If it finds a worse grade, the lot has the least exposure that gives it. Otherwise the lot is as it was, and finding a better grade is added to `overruled`. The lot keeps its room, haul and minutes, and no other lot changes, even one that was made from it.
+- A mix (a new batch, block or pallet, or a lot that's added to) has exactly the worst exposure among its ingredients, with that ingredient's haul and minutes. In a tie it takes the first one's, and a lot that's added to keeps its own. What's used up is finished in that minute, and what's left over stays where it was.
+- An inspection is accepted if its lot is aboard and its grade is in the policy, and is refused otherwise. Finding a worse grade gives the lot the least exposure for that grade. Finding the same or a better grade leaves the lot as it was, and a better one is noted in `overruled`. The lot keeps its room, haul and minutes, and no other lot changes, even one that was made from it.
 - A lot's counted minutes equal the time from its haul until now, or until it was finished. As time passes, each lot aboard pays for each minute once, at its room's rate. A move costs nothing.
 - No action moves, stops or charges a lot that it doesn't name, and a reading changes no lot. A finished lot never changes, and a refused action changes nothing.
 - A minute with no temperature is counted as missing and costs the cautious rate, and no measured minute costs more. Whatever its path, a lot has paid at least that rate for each of its missing minutes.
-- Whatever readings a room is given in one minute, the costliest of their temperatures stands until its next reading, or the later of two that cost the same. The room is missing instead in just three cases: in that minute if any reading was empty, from then on if the last one was, and once they've run out. So a minute in which the sensor failed costs the cautious rate, and a cold reading never hides a costlier one from its minute.
+- If a room has several temperatures in one minute, the costliest stands, or the later of two that cost the same. So a cold reading never hides a costlier one from its minute.
+- Once a room has been read, its temperature is missing in just three cases: during a minute with an empty reading, from a minute that ended with an empty reading until the next reading, and when its latest reading has run out.
 
-**Of the standings** that the report is made from:
+**Of the standings,** which are the report's rows before they're laid out:
 
 - Each has its lot's own kind, room, temperature, exposure, haul, and counted and missing minutes.
 - A lot is given the best grade whose limit it hasn't passed, and at a steady rate, its forecast is right to the minute.
@@ -135,9 +136,9 @@ These hold for every policy. **Of a `Factory`,** for every call that returns:
 - Every lot has one, with the same standing as in the report.
 - Its stays run from the time of that standing's haul until now, or until the lot was finished, without a gap or an overlap. An inspection has points and no minutes, and every other stay has at least a minute. Their points, minutes and missing minutes add up to the lot's, and each total is the sum of the points so far.
 - It lists just the grades that the lot has lost, best first.
-- Every haul and mix is recorded, and a trace names just the hauls and lots that those mixes connect, with fish only travelling forward. Each is named once, in the order hauled or made. So another lot is made from a haul exactly when that haul went into it, counting finished lots.
+- A `Factory` records every haul and mix that it accepts. *Made from* and *Went into* name just the hauls and lots that those mixes connect, with fish only travelling forward in time. Each is named once, in the order hauled or made. So the two lists agree: another lot is made from a haul exactly when that haul went into it, counting finished lots.
 
-**Of a replay,** once the files have been read:
+**Of a replay,** which gives the logs' rows to a `Factory` once they've been read:
 
 - Each row up to the report's time is applied once, in its own minute and in time order, with ties in the order given. Applying a row changes no lot or room that it doesn't name. A replay fails only if the factory can't take one of those rows.
 - Given two reports on the same rows, the later one has a standing for every lot of the earlier one, and never with less exposure or a better grade.
@@ -145,7 +146,9 @@ These hold for every policy. **Of a `Factory`,** for every call that returns:
 
 ## What's only tested or checked
 
-The proofs start at the parsed rows and stop at the standings and histories. Reading the files and the options, handing them to the library, and the printed text are only tested, including the notes on overruled inspections. So is the absence of panics in reading, in making a history, and in a `Factory` that you call yourself.
+The proofs start at the parsed rows and stop at the standings and histories. Reading the files and the options, handing them to the library, and the printed text are only tested, including the notes on overruled inspections. So is the absence of panics in reading, in making or laying out a history, and in a `Factory` that you call yourself.
+
+A replay is proved to give each mix the worst exposure in its row. That it passes on every ingredient, in the row's order, is only tested. The command's *Made from* and *Went into* depend on that, and so does the haul that a mix takes in a tie.
 
 Of a history, these are only tested: which lots and rooms its path goes through, which inspections are on it, how its minutes and points are shared among them, their warmest temperatures, when and where each grade was lost, and leaving out finished lots without `--all`.
 
