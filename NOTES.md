@@ -1,7 +1,7 @@
 # Notes
 
 ## Open questions for the owner
-- **Should an inspection ever give back a grade?** The ticket on inspections says that a lot takes the grade that was found. For a better grade than the lot has, that would lower its exposure, which SPEC.md and rules 1 and 2 forbid. So such an inspection changes no lot, and the command says so on standard error and still reports. If it should restore the grade, SPEC.md and those rules have to change first.
+None.
 
 ## Rules that must always hold
 1. A lot's exposure never goes down as time passes on the same records.
@@ -12,7 +12,7 @@
 6. The waiting fish that will drop a grade first is listed first, and no waiting fish is left off the list or listed twice.
 7. No row of a log is left out without a word.
 8. A minute in which the sensor failed is charged at the cautious rate, and a cold reading never hides a costlier temperature from the same minute.
-9. A log gives the same report in either encoding, and with either minus.
+9. A log gives the same report in either encoding, and with either minus. The exception is a Windows-1252 log that's also valid UTF-8, which is read as UTF-8.
 10. A history agrees exactly with the report. Its stays follow each other without a gap or an overlap, their points, minutes and missing minutes add up to the lot's, and it lists just the grades that the lot has lost.
 11. A trace leaves out no lot that the fish reached, and names none that it didn't. Another lot is made from a haul exactly when that haul went into it, with `--all`.
 12. An inspection changes only the lot that it names, and not those already made from it.
