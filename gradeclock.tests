@@ -23,6 +23,15 @@ test "a live feed's sensor is believed again from the minute after it recovers" 
   expect ship.exposure("H1") == Exposure { points: 3.09, measured_minutes: 9, missing_minutes: 1 }
 }
 
+test "a live feed's broken sensor doesn't pass for a freezer" {
+  var ship = sample_factory()
+  ship.advance(5)
+  ship.haul("H1", "deck")
+  ship.record_temperature("deck", -127)
+  ship.advance(125)
+  expect ship.exposure("H1") == Exposure { points: 360, missing_minutes: 120 }
+}
+
 test "refreezing doesn't restore a grade" {
   var ship = sample_factory()
   ship.haul("H1", "deck")

@@ -678,3 +678,37 @@ test "an inspection after the report's time needs a grade, but it isn't looked u
     expect run_demo() == refusal("handling.csv: line 11: this action needs a found_grade")
   })
 }
+
+// H1 is hauled on deck at 09:30, and these are the only readings.
+fn write_deck_haul(temperatures: [Str]) { write_logs(["09:30:00,haul,H1,deck,,"], temperatures) }
+
+const unmeasured_haul = "H1 haul deck missing Standard 360 480 41m H1 2h00m 2h00m"
+
+test "a broken sensor doesn't pass for a freezer" with scenarios {
+  with_demo(() => {
+    write_deck_haul(["09:30:00,deck,{each("-127", "-100.0001", "-273.15")}"])
+    expect row_of("H1") == unmeasured_haul
+    ran = run_history("H1", "11:30:00")
+    expect rows_of(ran, :path) == ["09:30:00Z H1 deck missing 2h00m 2h00m 360 360"]
+    expect rows_of(ran, :lost) == ["Superior 10:51:00Z H1 deck"]
+  })
+}
+
+test "-100 degrees is believed, and a reading below absolute zero is refused" with scenarios {
+  with_demo(() => {
+    write_deck_haul(["09:30:00,deck,-100"])
+    expect row_of("H1") == "H1 haul deck missing Superior 0.12 240 1h20m H1 2h00m 0m"
+    write_deck_haul(["09:30:00,deck,-273.16"])
+    expect run_demo()
+      == refusal("temperatures.csv: celsius: can't be below absolute zero, on line 2")
+  })
+}
+
+test "a broken sensor may recover within its minute, or break in it" with scenarios {
+  with_demo(() => {
+    write_deck_haul(["09:30:10,deck,-127", "09:30:40,deck,1"])
+    expect row_of("H1") == "H1 haul deck missing Superior 122 240 40m H1 2h00m 1m"
+    write_deck_haul(["09:30:10,deck,1", "09:30:40,deck,-127"])
+    expect row_of("H1") == unmeasured_haul
+  })
+}
