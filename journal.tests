@@ -46,6 +46,7 @@ table Weather | celsius: Celsius? | cost: Int {
   mild        | 10                | 20_000
   hot         | 25                | 30_000
   unknown     | none              | 30_000
+  broken      | -127              | 30_000
 }
 
 type Spot = deck | bin | freezer | hold
@@ -109,7 +110,7 @@ fn Model.perform(edit self, step: Step) -> Event? {
   name = "L{new}"
   match step {
     :read(spot, weather) => {
-      @readings.push((@now, spot, weather))
+      @readings.push((@now, spot, if weather == :broken { :unknown } else { weather }))
       Event.reading(spot.name, weather.celsius)
     }
     :haul(spot) => {

@@ -76,3 +76,15 @@ pub fn temperature_after(
 
   ship.meters[room].temperature(ship.policy, minute)
 }
+
+// A reading below -100 °C leaves a factory just as an empty one does, so no later report or history
+// can tell them apart.
+pub fn too_cold_is_as_empty(ship: Factory, room: Str, celsius: Celsius) -> ProofOnly<Bool> {
+  require celsius < -100
+  claim if ship.has_room(room) { succeeds and result }
+
+  var too_cold = copy ship, empty = copy ship
+  too_cold.record_temperature(room, celsius)
+  empty.record_temperature(room, none)
+  proof_only(identical(too_cold, empty))
+}

@@ -151,13 +151,20 @@ fn Boat.wait_until(edit self, ms: Int) {
   }
 }
 
-// Takes a reading at or near a band's edge, and returns its cells.
+// Takes a reading at or near a band's edge, or one that's far too cold, and returns its cells.
 fn Boat.read_any_room(edit self, edit rng: Rng) -> Text {
   room = rng.below(@rules.zones.size)
-  degrees = pick(edit rng, @rules.bands).up_to + pick(edit rng, [-one, -1, 0, 1])
-  has_failed = rng.chance(0.15)
+  edge = if rng.chance(0.15) {
+    pick(edit rng, [-100, -100, -127, -272]) * one
+  } else {
+    pick(edit rng, @rules.bands).up_to
+  }
+
+  degrees = edge + pick(edit rng, [-one, -1, 0, 1])
+  is_empty = rng.chance(0.15)
+  has_failed = is_empty or degrees < -100 * one
   @samples.push(Sample { minute: @minute, room, degrees: if has_failed { none } else { degrees } })
-  if has_failed { "R{room}," } else { "R{room},{figure(degrees)}" }
+  if is_empty { "R{room}," } else { "R{room},{figure(degrees)}" }
 }
 
 // Returns the cells all_of and part_of. The first `whole` of the sources are used up.
