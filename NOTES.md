@@ -16,6 +16,7 @@ None.
 10. A history agrees exactly with the report. Its stays follow each other without a gap or an overlap, their points, minutes and missing minutes add up to the lot's, and it lists just the grades that the lot has lost.
 11. A trace leaves out no lot that the fish reached, and names none that it didn't. Another lot is made from a haul exactly when that haul went into it, with `--all`.
 12. An inspection changes only the lot that it names, and not those already made from it.
+13. A reading below -100 °C that's accepted gives the same reports and histories as an empty one.
 
 ## Other rules
 - A report follows from the files that it's given. A late or corrected row may change a grade either way, and the command saves nothing. "Never decreases" is about time passing on the same records.

@@ -70,6 +70,8 @@ demo/ has one of each, with made-up figures.
 
 An empty `celsius` means that the sensor has failed, and that minute is missing. If the minute's last reading is empty, the room stays missing. Otherwise the sensor has recovered, and the minute's costliest temperature stands from the next minute. It runs out when any reading of that minute would.
 
+Some sensors give -127 when they fail, so **a reading below -100 °C counts in every way as an empty one,** also in a live feed. One below absolute zero is refused. Any other reading is believed, however unlikely it is for its room.
+
 **The handling log** has an action on each row:
 
 | Action | What happens to the lot | Other cells |
@@ -122,6 +124,7 @@ These hold for every policy. **Of a `Factory`,** for every call that returns:
 - A lot's counted minutes equal the time from its haul until now, or until it was finished. As time passes, each lot aboard pays for each minute once, at its room's rate. A move costs nothing.
 - No action moves, stops or charges a lot that it doesn't name, and a reading changes no lot. A finished lot never changes, and a refused action changes nothing.
 - A minute with no temperature is counted as missing and costs the cautious rate, and no measured minute costs more. Whatever its path, a lot has paid at least that rate for each of its missing minutes.
+- A reading below -100 °C leaves the factory just as an empty one does, so it counts as empty in these rules. Any other temperature is believed.
 - If a room has several temperatures in one minute, the costliest stands, or the later of two that cost the same. So a cold reading never hides a costlier one from its minute.
 - Once a room has been read, its temperature is missing in just three cases: during a minute with an empty reading, from a minute that ended with an empty reading until the next reading, and when its latest reading has run out.
 

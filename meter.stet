@@ -76,6 +76,18 @@ internal fn Exposure.minus(self, other: Exposure) -> Exposure {
 // The temperature is none if the sensor was read and gave nothing.
 pub data Reading { taken_at: Minute, temperature: Celsius? }
 
+// Some sensors give -127 when they fail, so a reading below -100 °C counts as an empty one.
+pub fn believed(temperature: Celsius?) -> Celsius? {
+  claim if temperature is some(celsius) and celsius >= -100 {
+    result == temperature
+  } else {
+    result is none
+  }
+
+  celsius = try temperature
+  if celsius < -100 { none } else { celsius }
+}
+
 // A sensor is `failed` if a minute's last reading was empty, and `recovered` if only an earlier one
 // was.
 pub type Sensor = working | failed | recovered
@@ -130,18 +142,14 @@ pub spec fn Meter.has_recorded(self, policy: Policy, reading: Reading, before: M
     Summary { taken_at: reading.taken_at }
   }
 
+  temperature = believed(reading.temperature)
   is_outdone = earlier.costliest is not none
-    and policy.rate_at(earlier.costliest) > policy.rate_at(reading.temperature)
+    and policy.rate_at(earlier.costliest) > policy.rate_at(temperature)
   latest.taken_at == reading.taken_at
-    and (latest.sensor == :failed) == (reading.temperature is none)
-    and (latest.sensor == :working)
-      == (reading.temperature is not none and earlier.sensor == :working)
+    and (latest.sensor == :failed) == (temperature is none)
+    and (latest.sensor == :working) == (temperature is not none and earlier.sensor == :working)
     and latest.costliest
-      == if reading.temperature is none or is_outdone {
-        earlier.costliest
-      } else {
-        reading.temperature
-      }
+      == if temperature is none or is_outdone { earlier.costliest } else { temperature }
 }
 
 // Of two temperatures in one minute, the costlier is kept, or the later if they cost the same. An
@@ -152,7 +160,7 @@ internal fn Meter.record(edit self, policy: Policy, reading: Reading) {
 
   var summary = Summary { taken_at: reading.taken_at }
   if @latest is some(earlier) and earlier.taken_at == reading.taken_at { summary = earlier }
-  if reading.temperature is some(celsius) {
+  if believed(reading.temperature) is some(celsius) {
     if summary.sensor == :failed { summary.sensor = :recovered }
     if summary.costliest is none or policy.rate_at(celsius) >= policy.rate_at(summary.costliest) {
       summary.costliest = celsius

@@ -1,6 +1,6 @@
 // Laws about several calls. This file is only here for its proofs, so users can't import it.
 import ./gradeclock { Factory }
-import ./meter { Minute, Summary }
+import ./meter { Minute, Summary, believed }
 import ./policy { Celsius, Policy }
 
 // No temperature costs more than the one at `position`, and none after it costs as much.
@@ -39,25 +39,26 @@ pub fn temperature_after(
 ) -> Celsius? {
   require room < ship.meters.size and given.size > 0 and minute >= ship.now
   require if ship.meters[room].latest is some(earlier) { earlier.taken_at < ship.now }
+  spec readings = given.map(each => believed(each))
   claim never panics
 
   // It's missing in the minute of a failure, if the sensor never came back, or once the readings
   // have run out. At any other time, the sensor is believed.
   claim (result is none)
-    == ((minute == ship.now and given.has(none))
-      or given[given.size - 1] is none
+    == ((minute == ship.now and readings.has(none))
+      or readings[given.size - 1] is none
       or minute >= ship.now + ship.policy.reading_lasts_minutes)
   claim result is none or any i in 0..given.size {
-    given[i] == result and is_last_costliest(ship.policy, given, i)
+    readings[i] == result and is_last_costliest(ship.policy, readings, i)
   }
 
   // A minute in which the sensor failed is charged at the cautious rate, and a cold reading never
   // hides a costlier temperature from the same minute.
-  claim if minute == ship.now and given.has(none) {
+  claim if minute == ship.now and readings.has(none) {
     ship.policy.rate_at(result) == ship.policy.cautious_rate
   }
 
-  claim every each in given {
+  claim every each in readings {
     each is none or ship.policy.rate_at(result) >= ship.policy.rate_at(each)
   }
 
@@ -68,7 +69,7 @@ pub fn temperature_after(
     } else {
       ship.meters[room].latest is some(latest)
         and latest.taken_at == ship.now
-        and sums_up(latest, ship.policy, given[..i])
+        and sums_up(latest, ship.policy, readings[..i])
     }
 
     ship.record_temperature(name, temperature) catch _ { panic("the room is the policy's") }
