@@ -712,3 +712,40 @@ test "a broken sensor may recover within its minute, or break in it" with scenar
     expect row_of("H1") == unmeasured_haul
   })
 }
+
+// The last column has `heading`, and the batch's row ends with `cells`.
+fn write_batch(heading: Str, cells: Str) {
+  handling = """
+    time,action,lot,room,all_of,part_of,{heading}
+    2027-01-05T08:00:00Z,haul,H2,deck,,,
+    2027-01-05T11:00:00Z,haul,H3,deck,,,
+    2027-01-05T11:25:00Z,batch,B1,bin,,{cells}
+
+    """
+  write_file("handling.csv", handling)
+}
+
+test "an ingredient under an empty heading is refused, even in a later row" with scenarios {
+  with_demo(() => {
+    write_batch(heading: each("", " "), cells: "H3,H2")
+    expect run_command("{files} --at 2027-01-05T{each("11:30:00", "11:10:00")}Z")
+      == refusal("handling.csv: line 4: a cell has text, but its column has no heading")
+  })
+}
+
+test "a blank cell needs no heading, and a column of another name is ignored" with scenarios {
+  with_demo(() => {
+    write_batch(heading: "", cells: "H3 H2,")
+    expect row_of("B1").starts_with("B1 batch bin 1.5 Production 500 ")
+    write_batch(heading: "part_of2", cells: "H3,H2")
+    expect row_of("B1").starts_with("B1 batch bin 1.5 Superior 80 ")
+  })
+}
+
+test "4,5 degrees isn't read as 4 if the header ends with a comma" with scenarios {
+  with_demo(() => {
+    write_file("temperatures.csv", day_log("time,room,celsius,", ["09:30:00,deck,4,5"]))
+    expect run_demo()
+      == refusal("temperatures.csv: line 2: a cell has text, but its column has no heading")
+  })
+}
