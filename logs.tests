@@ -179,3 +179,71 @@ test "a minus anywhere else is left alone" {
   expect outcome_of(each("26−", "1e−1", "−1e−1", "-−26"), 0, ',') is :refused(_)
   expect event_in("haul,−H1,−deck,,") == :haul("−H1", "−deck")
 }
+
+table LogKind  | header: Str                           | cells: Str {
+  handling     | "time,action,lot,room,all_of,part_of" | "haul,H1,deck,,"
+  temperatures | "time,room,celsius"                   | "deck,−5"
+}
+
+fn LogKind.outcome(self, text: Str) -> Outcome {
+  entries = (if self == :handling {
+    read_handling(text)
+  } else {
+    read_temperatures(text)
+  }) catch e {
+    return :refused("{e}")
+  }
+
+  :read(entries)
+}
+
+fn written(lines: [List<Text>], separator: csv.Separator) -> Text {
+  var text = ""
+  for cells in lines { csv.add_exact_row(edit text, cells, separator) }
+  text
+}
+
+table Filling    | text: Str | is_blank: Bool {
+  empty          | ""        | true
+  space          | " "       | true
+  no_break_space | "\u{a0}"  | true
+  name           | "H2"      | false
+  digit          | " 5"      | false
+}
+
+// A column that a log has no use for. It has a heading, and then a cell for each of three rows.
+data Spare { position: u8, fillings: [Filling; 4] }
+
+test "spare columns change nothing, unless text has no heading" (
+  kind: LogKind,
+  spares: List<Spare>,
+) {
+  separator = each(separators)
+  header: List<Text> = kind.header.split(',').map(cell => cell)
+  row: List<Text> = "{noon},{kind.cells}".split(',').map(cell => cell)
+  var lines: List<List<Text>> = [header, row, List.filled(row.size, ""), row]
+  plain = kind.outcome(written(lines, separator))
+  expect plain is :read(entries) and entries.size == 2
+
+  var stray_lines = List<Int>()
+  for count, spare in spares {
+    position = Int(spare.position) % (lines[0].size + 1)
+    for i, filling in spare.fillings {
+      // Only an empty heading may be given twice, so each column's text is longer than the last's.
+      lines[i].insert(position, filling.text.repeat(count + 1))
+      if spare.fillings[0].is_blank and not filling.is_blank { stray_lines.push(i + 1) }
+    }
+
+    // Line 3 has nothing of its own, so a note there makes a row with no time.
+    has_lone_note = spares[..=count].any(each => not each.fillings[2].is_blank)
+    expected: Outcome = match stray_lines.min() {
+      some(line) if line <= 3 or not has_lone_note =>
+        :refused("line {line}: a cell has text, but its column has no heading")
+      _ if has_lone_note =>
+        :refused("time: must be a date and time, such as 2026-01-02T03:04:05Z, on line 3")
+      else => plain
+    }
+
+    expect kind.outcome(written(lines, separator)) == expected
+  }
+}
