@@ -10,7 +10,7 @@ None.
 4. Every minute since hauling is counted exactly once.
 5. A minute with no temperature is charged at the cautious rate, and never costs less than a measured one.
 6. The waiting fish that will drop a grade first is listed first, and no waiting fish is left off the list or listed twice.
-7. No row of a log is left out without a word.
+7. No row of a log, and no text under an empty heading, is left out without a word.
 8. A minute in which the sensor failed is charged at the cautious rate, and a cold reading never hides a costlier temperature from the same minute.
 9. A log gives the same report in either encoding, and with either minus. The exception is a Windows-1252 log that's also valid UTF-8, which is read as UTF-8.
 10. A history agrees exactly with the report. Its stays follow each other without a gap or an overlap, their points, minutes and missing minutes add up to the lot's, and it lists just the grades that the lot has lost.
@@ -33,7 +33,7 @@ None.
 - If ingredients tie for the worst exposure, the mix takes its haul and minutes from the first, counting `all_of` before `part_of`. A lot that's added to keeps its own.
 - Names are compared exactly. A lot's name can't be used again, or given twice in one mix.
 - Lots that will drop in the same minute are listed in the order they were made. Lots that won't drop, or have no grade left, come last.
-- A log needs all of its columns but `found_grade`, even if it has no rows. Other columns are ignored, and a row with too many or too few cells is refused.
+- A log needs all of its columns but `found_grade`, even if it has no rows. A row with too many or too few cells is refused. So is a heading that's given twice, even a space, unless it's empty.
 - A log's header decides its separator, which may also be a tab or a bar. Only semicolons go with decimal commas, and they need them.
 - U+2212 is a minus only at the start of a `celsius`. Anywhere else, such as in a name, it's left as it is.
 - The five bytes that Windows-1252 leaves undefined are read as Windows reads them, as the control characters with the same numbers.

@@ -16,6 +16,7 @@ pub table Problem      | message: Str {
   needs_grade          | "this action needs a found_grade"
   takes_no_grade       | "this action takes no found_grade"
   hides_a_row          | "a quote isn't closed until a later row"
+  no_heading           | "a cell has text, but its column has no heading"
 }
 
 pub BadRow is Shown {
@@ -156,10 +157,18 @@ fn read_entries<Row: csv.Csv + Owned>(
   }
 
   celsius_column = reader.names.find_where(name => name.trim() == "celsius")
+  unheaded_columns =
+    List.filled_by(reader.names.size, i => i).filter(i => reader.names[i].is_blank())
   while reader.next() {
     if reader.row.all(cell => cell.is_blank()) { continue }
     line = reader.line
     if hides_a_row(reader.row, separator) { fail BadRow { line, problem: :hides_a_row } }
+
+    // Such text may be an ingredient that was typed one cell too far, or the rest of a number.
+    if unheaded_columns.any(column => not reader.row[column].is_blank()) {
+      fail BadRow { line, problem: :no_heading }
+    }
+
     time = reader.decode<Timed>(options).time
     row = if celsius_column is some(column) and with_hyphen(reader.row[column]) is some(cell) {
       decode_changed<Row>(reader, column, cell, options)
