@@ -749,3 +749,56 @@ test "4,5 degrees isn't read as 4 if the header ends with a comma" with scenario
       == refusal("temperatures.csv: line 2: a cell has text, but its column has no heading")
   })
 }
+
+const open_quote = "a quote isn't closed on its own line"
+
+test "ditto marks don't hide an inspection that's mistyped, even a later one" with scenarios {
+  last_row = each(
+    `2027-01-05T11:02Z,inspect,H2,,,,Production,"`,
+    `2027-01-05T11:02:00Z;inspect;H2;;;;Production;"`,
+  )
+  handling = """
+    time,action,lot,room,all_of,part_of,found_grade,note
+    2027-01-05T10:50:00Z,haul,H1,deck,,,,cod
+    2027-01-05T11:00:00Z,haul,H2,deck,,,,"
+    {last_row}
+
+    """
+  with_demo(() => {
+    write_file("handling.csv", handling)
+    expect run_command("{files} --at 2027-01-05T{each("11:30:00", "10:55:00")}Z")
+      == refusal("handling.csv: line 3: {open_quote}")
+  })
+}
+
+test "ditto marks don't hide a reading that's mistyped" with scenarios {
+  temperatures = """
+    time,room,celsius,note
+    2027-01-05T09:00:00Z,deck,1,"
+    2027-01-05T09:30Z,deck,15,"
+
+    """
+  with_demo(() => {
+    write_file("temperatures.csv", temperatures)
+    expect run_demo() == refusal("temperatures.csv: line 2: {open_quote}")
+  })
+}
+
+// H2 is hauled with this note, and then moved with a quoted ditto mark.
+fn write_noted(note: Str, line_end: Str) {
+  handling = day_log("time,action,lot,room,all_of,part_of,note", [
+    "11:00:00,haul,H2,deck,,,{note}",
+    `11:02:00,move,H2,bin,,,""""`,
+  ])
+  write_file("handling.csv", handling.replace("\n", line_end))
+}
+
+test "a note may be quoted, but only within one line" with scenarios {
+  line_end = each("\n", "\r\n")
+  with_demo(() => {
+    write_noted(`"cod, 5"" mesh"`, line_end)
+    expect row_of("H2").starts_with("H2 haul bin 1.5 Superior 34 ")
+    write_noted("\"cod\nsaithe\"", line_end)
+    expect run_demo() == refusal("handling.csv: line 2: {open_quote}")
+  })
+}
