@@ -247,3 +247,46 @@ test "spare columns change nothing, unless text has no heading" (
     expect kind.outcome(written(lines, separator)) == expected
   }
 }
+
+table Scrap | text: Str {
+  nothing   | ""
+  word      | "cod"
+  ditto     | `"`
+  quoted    | `"cod, 5"" mesh"`
+  opened    | `"cod""`
+  inches    | `5"`
+  reopened  | `","`
+}
+
+type Slip = faultless | no_seconds | wrong_separator | short | no_cells
+
+// A line that has a note at each end.
+data Typed { before: Scrap, slip: Slip, after: Scrap }
+
+fn Typed.text(self, kind: LogKind) -> Text {
+  cells: Text = match @slip {
+    :faultless => ",{noon},{kind.cells},"
+    :no_seconds => ",2027-01-05T11:00Z,{kind.cells},"
+    :wrong_separator => ",{noon},{kind.cells},".replace(",", ";")
+    :short => ",{kind.cells},"
+    :no_cells => ""
+  }
+
+  "{@before.text}{cells}{@after.text}"
+}
+
+test "each line is read as it would be alone" (kind: LogKind, typed: Typed, later: List<Typed>) {
+  line_end = each("\n", "\r\n")
+  first = Typed { before: :nothing, slip: :faultless, after: each(Scrap.all) }
+  header = "before,{kind.header},after{line_end}"
+  var text = copy header, expected = Outcome.read([])
+  for i, line in [first, typed] + later {
+    alone = kind.outcome("{header}{line_end.repeat(i)}{line.text(kind)}{line_end}")
+    if expected is :read(earlier) {
+      expected = if alone is :read(entries) { :read(earlier + entries) } else { alone }
+    }
+
+    text += "{line.text(kind)}{line_end}"
+    expect kind.outcome(text) == expected
+  }
+}
