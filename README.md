@@ -89,6 +89,8 @@ A log without inspections may leave out the column `found_grade`. A lot that's f
 
 Times need seconds and an offset, so that a clock change can't repeat an hour. Rows may be in any order, and those with the same time apply from the top. A log may also use semicolons with decimal commas, as a Norwegian spreadsheet does. With any separator, a `celsius` may begin with a typographic minus (−, U+2212) in place of a hyphen. The report prints a hyphen.
 
+**A row or a header is one line,** so a note can't have several. A quoted cell that isn't closed on its own line is refused.
+
 In either log, text under a blank heading is refused, and blank cells there are fine. **Columns with other names are ignored,** even one called `part_of2`.
 
 Each log is read as UTF-8 if the whole file is valid UTF-8, and otherwise as Windows-1252, which a spreadsheet on Windows saves. No other encoding is read. The policy and the report are always UTF-8.
@@ -157,7 +159,7 @@ A replay is proved to give each mix the worst exposure in its row. That it passe
 
 Of a history, these are only tested: which lots and rooms its path goes through, which inspections are on it, how its minutes and points are shared among them, their warmest temperatures, when and where each grade was lost, and leaving out finished lots without `--all`.
 
-The tests run the whole command on generated policies and trips, with and without inspections, and with shuffled rows, seconds and mixed offsets. They compare each report, and every lot's history, with a minute-by-minute model's, and later reports with earlier ones. They also try damaged files, spare columns with and without headings, stray quotes in a column of notes, either minus, every character of Windows-1252, a full disk, a six-week trip with 600,000 readings, histories on such a trip with every haul going through one bin, the same with 40,320 inspections, and adding the library to another project.
+The tests run the whole command on generated policies and trips, with and without inspections, and with shuffled rows, seconds and mixed offsets. They compare each report, and every lot's history, with a minute-by-minute model's, and later reports with earlier ones. They also try damaged files, spare columns with and without headings, stray quotes beside mistyped rows, either minus, every character of Windows-1252, a full disk, a six-week trip with 600,000 readings, histories on such a trip with every haul going through one bin, the same with 40,320 inspections, and adding the library to another project.
 
 A policy's own rules are checked at run time, when it's read or built.
 

@@ -15,7 +15,7 @@ pub table Problem      | message: Str {
   takes_no_ingredients | "this action takes nothing in all_of or part_of"
   needs_grade          | "this action needs a found_grade"
   takes_no_grade       | "this action takes no found_grade"
-  hides_a_row          | "a quote isn't closed until a later row"
+  open_quote           | "a quote isn't closed on its own line"
   no_heading           | "a cell has text, but its column has no heading"
 }
 
@@ -99,22 +99,23 @@ fn separator_of(text: Str) -> csv.Separator {
   separators.first_where(each => splits_header(text, each)) else csv.guess_separator(text)
 }
 
-fn is_time(text: Str) -> Bool {
-  _ = Timestamp.parse(text.trim()) catch _ { return false }
-  true
-}
-
-// Two stray quotes, such as ditto marks, turn the rows between them into one cell. Unlike a note of
-// several lines, that cell has a time next to a separator.
-fn hides_a_row(cells: [Text], separator: csv.Separator) -> Bool {
-  for cell in cells {
-    if not cell.has('\n') { continue }
-    for line in cell.lines() {
-      if line.has(separator) and line.split(separator).any(is_time) { return true }
-    }
+// The text as far as the first line that ends between quotes, or all of it if none does. A reader
+// has to refuse that line, since it can't find the closing quote. Given more, it would take two
+// stray quotes, such as ditto marks, to make one cell of the rows between them.
+fn through_open_quote(text: Str) -> Str {
+  var start = 0, is_quoted = false
+  for piece in text.split('"') {
+    if is_quoted and piece.find('\n') is some(end) { return text[..start + end] }
+    start += piece.size + 1
+    is_quoted = not is_quoted
   }
 
-  false
+  text
+}
+
+fn refuse(error: csv.ParseError) -> never {
+  if error.kind == :unclosed_quote { fail BadRow { line: error.line, problem: :open_quote } }
+  fail error
 }
 
 // Norwegian number formats write a minus as U+2212. Returns the cell with a hyphen instead, or none
@@ -151,18 +152,14 @@ fn read_entries<Row: csv.Csv + Owned>(
   decimal_mark: csv.DecimalMark = if separator == ';' { :comma } else { :point }
   options = csv.RecordOptions { allow_missing: ["found_grade"], trim_cells: true, decimal_mark }
 
-  var reader = csv.named_reader(text, separator), entries = List<Entry>()
-  if hides_a_row(reader.names, separator) {
-    fail BadRow { line: reader.line, problem: :hides_a_row }
-  }
-
+  var reader = csv.named_reader(through_open_quote(text), separator) catch e { refuse(e) }
+  var entries = List<Entry>()
   celsius_column = reader.names.find_where(name => name.trim() == "celsius")
   unheaded_columns =
     List.filled_by(reader.names.size, i => i).filter(i => reader.names[i].is_blank())
-  while reader.next() {
+  while (reader.next() catch e { refuse(e) }) {
     if reader.row.all(cell => cell.is_blank()) { continue }
     line = reader.line
-    if hides_a_row(reader.row, separator) { fail BadRow { line, problem: :hides_a_row } }
 
     // Such text may be an ingredient that was typed one cell too far, or the rest of a number.
     if unheaded_columns.any(column => not reader.row[column].is_blank()) {

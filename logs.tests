@@ -111,15 +111,28 @@ test "whatever is typed in another column, a log that's accepted has all of its 
   expect entries.map(entry => entry.line) == [2, 3, 4]
 }
 
-test "a note that a spreadsheet has quoted is accepted, even if it has several lines" {
-  note: Str =
-    each(`""""`, "\"cod, ling; tusk\nand, so; on\"", "\"iced at\n{noon}\"", "\"a,{noon}\"")
+test "a note that a spreadsheet has quoted is accepted" {
+  note: Str = each(`""""`, "\"cod, ling; tusk and, so; on\"", "\"iced at {noon}\"", "\"a,{noon}\"")
   text = log_with_notes([note, note, note], each(0..=3), each(",", ";"), each("\n", "\r\n"))
   expect read_temperatures(text).size == 2
 }
 
+test "a note or a heading of several lines is refused where it opens" {
+  var notes: List<Str> = ["note", "cod", "cod"]
+  line = each(1..=3)
+  note: Text = each("\"cod, ling; tusk\nand, so; on\"", "\"iced at\r\n{noon}\"", "\"\n\n\"")
+  notes[line - 1] = note
+  text = log_with_notes(notes, each(0..=3), each(",", ";"), each("\n", "\r\n"))
+  expect read_temperatures(text) fails BadRow(row) and row == BadRow { line, problem: :open_quote }
+}
+
+test "a line may be of any length" {
+  text = log_with_notes(["note", "\"{"cod ".repeat(300_000)}\""], 3, ",", "\n")
+  expect read_temperatures(text).size == 1
+}
+
 test "commas in a note don't make a Norwegian log unreadable" {
-  note = "\"sol, stille\nluke 1, åpen\nluke 2, lukket\""
+  note = "\"sol, stille, luke 1, åpen, luke 2, lukket\""
   entries = read_temperatures("time;room;celsius;note\r\n{noon};deck;5,5;{note}\r\n")
   expect entries.size == 1 and entries[0].event == :reading("deck", 5.5)
 }
@@ -128,7 +141,7 @@ test "a note's punctuation never changes how its log is split" {
   marks = [",", ";", "\t", "|"]
   mark = each(marks)
   heading: Text = each("note", "\"note{mark} time\"")
-  note = "\"{"a{mark} b\n".repeat(each(0..=3))}c{mark} d\""
+  note = "\"{"a{mark} b ".repeat(each(0..=3))}c{mark} d\""
   text =
     log_with_notes([heading, note, note], each(0..=3), separator: each(marks), line_end: "\r\n")
   entries = read_temperatures(text)
@@ -138,11 +151,11 @@ test "a note's punctuation never changes how its log is split" {
 // A log's entries, or the words that refuse it.
 type Outcome = read(List<Entry>) | refused(Text)
 
-// The room's name and the note have a minus of their own, and the note has two lines.
+// The room's name and the note have a minus of their own, and the note has quotes.
 fn outcome_of(cell: Str, column: Size, separator: csv.Separator) -> Outcome {
   var text = ""
   var header: List<Text> = ["time", "room", "note"]
-  var row: List<Text> = [noon, "−1", "−2\n\"is\""]
+  var row: List<Text> = [noon, "−1", "−2 \"is\""]
   header.insert(column, " celsius ")
   row.insert(column, cell)
   for cells in [header, row, row] { csv.add_exact_row(edit text, cells, separator) }

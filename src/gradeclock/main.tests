@@ -114,7 +114,7 @@ test "ditto marks in a column of notes don't hide a move to the deck" with scena
     """
   with_demo(() => {
     write_file("handling.csv", handling)
-    expect run_demo() == refusal("handling.csv: line 3: a quote isn't closed until a later row")
+    expect run_demo() == refusal("handling.csv: line 3: {open_quote}")
   })
 }
 
