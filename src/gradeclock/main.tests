@@ -802,3 +802,30 @@ test "a note may be quoted, but only within one line" with scenarios {
     expect run_demo() == refusal("handling.csv: line 2: {open_quote}")
   })
 }
+
+fn cut_warning(file: Str, line: Int) -> Text {
+  "gradeclock: {file}: line {line}: there's no line ending, so the log may be cut short\n"
+}
+
+test "a log with no last line ending gets a warning, and its row still applies" with scenarios {
+  line_end = each("\n", "\r\n")
+  options = each("", "--history H1")
+  handling = "time,action,lot,room,all_of,part_of{line_end}2027-01-05T09:30:00Z,haul,H1,deck,,"
+  temperatures = "time,room,celsius{line_end}2027-01-05T09:30:00Z,deck,1"
+  with_demo(() => {
+    write_file("policy.json", demo_policy.trim())
+    write_file("handling.csv", handling + line_end)
+    write_file("temperatures.csv", temperatures + line_end)
+    whole = run_demo(options)
+    expect whole.exit_code == 0 and whole.stderr == ""
+
+    write_file("temperatures.csv", temperatures)
+    warning = cut_warning("temperatures.csv", 2)
+    expect run_demo(options) == CommandResult { ..whole, stderr: warning }
+    expect row_of("H1").starts_with("H1 haul deck missing Superior 120 ")
+
+    write_file("handling.csv", handling)
+    expect run_demo(options)
+      == CommandResult { ..whole, stderr: cut_warning("handling.csv", 2) + warning }
+  })
+}
