@@ -829,3 +829,23 @@ test "a log with no last line ending gets a warning, and its row still applies" 
       == CommandResult { ..whole, stderr: cut_warning("handling.csv", 2) + warning }
   })
 }
+
+test "a log that's cut within any line gets one warning, even if it's refused" with scenarios {
+  (file, log) = each(("handling.csv", demo_handling), ("temperatures.csv", demo_temperatures))
+
+  // It has a blank line, and may be cut within a character or a line ending.
+  text = "\n{log}".replace("\n", each("\n", "\r\n")).replace(",-", ",−")
+  with_demo(() => {
+    var line = 1
+    for size in 0..=text.size {
+      write_file(file, text.bytes[..size])
+      said = run_demo().stderr
+      if size > 0 and text[size - 1] == '\n' {
+        expect not said.contains("cut short")
+        line += 1
+      } else {
+        expect said.starts_with(cut_warning(file, line)) and said.count("cut short") == 1
+      }
+    }
+  })
+}
