@@ -38,6 +38,7 @@ None.
 - U+2212 is a minus only at the start of a `celsius`. Anywhere else, such as in a name, it's left as it is.
 - The five bytes that Windows-1252 leaves undefined are read as Windows reads them, as the control characters with the same numbers.
 - A log's lines end in LF or CRLF. A CR on its own is refused, except within quotes, where it's part of the cell.
+- A log with no last line ending gets its warning even if it's then refused. So does an empty file, for line 1.
 - Rows dated after the report's time must be well formed, but aren't applied, so their lots, rooms and grades aren't looked up. The command says how many there were.
 - The report's heading gives its time in UTC, and so does every time in a history.
 - A history's path follows the ingredient that the exposure came from, with ties as above. So adding worse fish to a lot replaces its earlier path.

@@ -93,6 +93,8 @@ Times need seconds and an offset, so that a clock change can't repeat an hour. R
 
 In either log, text under a blank heading is refused, and blank cells there are fine. **Columns with other names are ignored,** even one called `part_of2`.
 
+If a log doesn't end with a line ending, the command says on standard error that it may be cut short, and names the file and its last line. That line is still read like any other, and the exit code doesn't change. **A cut between two rows can't be noticed.**
+
 Each log is read as UTF-8 if the whole file is valid UTF-8, and otherwise as Windows-1252, which a spreadsheet on Windows saves. No other encoding is read. The policy and the report are always UTF-8.
 
 ## The library
@@ -153,13 +155,13 @@ These hold for every policy. **Of a `Factory`,** for every call that returns:
 
 ## What's only tested or checked
 
-The proofs start at the parsed rows and stop at the standings and histories. Reading the files and the options, handing them to the library, and the printed text are only tested, including the notes on overruled inspections. So is the absence of panics in reading, in making or laying out a history, and in a `Factory` that you call yourself.
+The proofs start at the parsed rows and stop at the standings and histories. Reading the files and the options, handing them to the library, and the printed text are only tested, including the notes on overruled inspections and on logs that may be cut short. So is the absence of panics in reading, in making or laying out a history, and in a `Factory` that you call yourself.
 
 A replay is proved to give each mix the worst exposure in its row. That it passes on every ingredient, in the row's order, is only tested. The command's *Made from* and *Went into* depend on that, and so does the haul that a mix takes in a tie.
 
 Of a history, these are only tested: which lots and rooms its path goes through, which inspections are on it, how its minutes and points are shared among them, their warmest temperatures, when and where each grade was lost, and leaving out finished lots without `--all`.
 
-The tests run the whole command on generated policies and trips, with and without inspections, and with shuffled rows, seconds and mixed offsets. They compare each report, and every lot's history, with a minute-by-minute model's, and later reports with earlier ones. They also try damaged files, spare columns with and without headings, stray quotes beside mistyped rows, either minus, every character of Windows-1252, a full disk, a six-week trip with 600,000 readings, histories on such a trip with every haul going through one bin, the same with 40,320 inspections, and adding the library to another project.
+The tests run the whole command on generated policies and trips, with and without inspections, and with shuffled rows, seconds and mixed offsets. They compare each report, and every lot's history, with a minute-by-minute model's, and later reports with earlier ones. They also try damaged files, logs that are cut at every byte, spare columns with and without headings, stray quotes beside mistyped rows, either minus, every character of Windows-1252, a full disk, a six-week trip with 600,000 readings, histories on such a trip with every haul going through one bin, the same with 40,320 inspections, and adding the library to another project.
 
 A policy's own rules are checked at run time, when it's read or built.
 

@@ -51,10 +51,19 @@ fn from_windows_1252(bytes: [u8]) -> Text {
   text
 }
 
+// A row that's been cut short can pass for a whole one, as when a reading of 15 is cut to 1.
+fn warn_if_unended(file: cli.File, log: [u8]) {
+  if log.ends_with("\n") { return }
+  line = log.split('\n').count()
+  warning = "{file}: line {line}: there's no line ending, so the log may be cut short"
+  io.print_error("gradeclock: {system.unquoted_line(warning)}")
+}
+
 // A log that isn't all valid UTF-8 is taken to be Windows-1252, which a spreadsheet on Windows
 // saves.
 fn read_log(file: cli.File) -> Text {
   bytes = io.read(file.path()) catch e { fail BadInput { message: "{e.unquoted()}" } }
+  warn_if_unended(file, bytes)
   if bytes.utf8() is some(text) { text } else { from_windows_1252(bytes) }
 }
 

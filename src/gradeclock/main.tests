@@ -111,6 +111,7 @@ test "ditto marks in a column of notes don't hide a move to the deck" with scena
     2027-01-05T07:00:00Z,haul,H1,deck,,,cod
     2027-01-05T07:10:00Z,block,K1,freezer,H1,,"
     2027-01-05T08:00:00Z,move,K1,deck,,,"
+
     """
   with_demo(() => {
     write_file("handling.csv", handling)
@@ -319,6 +320,7 @@ test "a mistake in a Windows-1252 log names its line and its lot" with scenarios
     time,action,lot,room,all_of,part_of
     2027-01-05T06:00:00Z,haul,Blå1,deck,,
     2027-01-05T06:10:00Z,move,Blå2,hold,,
+
     """
   with_demo(() => {
     write_file("handling.csv", saved_as(:windows_1252, handling))
