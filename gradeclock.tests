@@ -185,3 +185,17 @@ test "an inspection needs a lot that's aboard, and one of the policy's grades" {
   expect ship.inspect("newer", "b") fails :unknown_grade("b")
   expect ship == before
 }
+
+test "a live feed may find fish to be below grade, whatever the last limit is" {
+  var rules = samples.sample_policy()
+  rules.grades = [policy.Grade { name: "A", limit: each(0, 300, 100_000_000_000_000) }]
+  var ship = Factory.new(rules, 0)
+  ship.haul("H1", "deck")
+  ship.inspect("H1", "below grade")
+  expect ship.points("H1") == rules.grades[0].limit + 0.0001
+
+  ship.advance(5)
+  before = copy ship
+  ship.inspect("H1", "below grade")
+  expect ship == before and ship.overruled.is_empty()
+}

@@ -539,13 +539,17 @@ test "a block has only what its bin held when it was taken, and may go back in" 
   })
 }
 
-// Gives the demo's handling log a found_grade column, and one more row, which is on line 11 unless
+// The demo's handling log with a found_grade column, and one more row, which is on line 11 unless
 // it's put first.
-fn write_graded(time: Str, cells: Str, is_first: Bool = false) {
+fn graded_log(time: Str, cells: Str, is_first: Bool = false) -> Text {
   var lines: List<Text> = demo_handling.lines().map(line => "{line},\n")
   lines[0] = "time,action,lot,room,all_of,part_of,found_grade\n"
   lines.insert(if is_first { 1 } else { lines.size }, "2027-01-05T{time}Z,{cells}\n")
-  write_file("handling.csv", lines.join(""))
+  lines.join("")
+}
+
+fn write_graded(time: Str, cells: Str, is_first: Bool = false) {
+  write_file("handling.csv", graded_log(time, cells, is_first))
 }
 
 // The lot's row of the report.
@@ -658,6 +662,7 @@ test "an inspection reaches a block of the same time only from a row above it" w
 test "an inspection that can't have been made is refused" with scenarios {
   (cells, message) = each(
     ("inspect,H3,,,,standard", "the policy has no grade called standard"),
+    ("inspect,H3,,,,Below grade", "the policy has no grade called Below grade"),
     ("inspect,H3,,,,", "this action needs a found_grade"),
     ("inspect,H3,deck,,,Standard", "this action takes no room"),
     ("inspect,K1,,,,Standard", "K1 was already used up or finished"),
@@ -849,5 +854,51 @@ test "a log that's cut within any line gets one warning, even if it's refused" w
         expect said.starts_with(cut_warning(file, line)) and said.count("cut short") == 1
       }
     }
+  })
+}
+
+test "a haul that's found to be spoiled loses every grade" with scenarios {
+  with_demo(() => {
+    write_graded("11:10:00", "inspect,H3,,,,below grade")
+    last_waiting = "H3 haul deck missing below grade 960.0001 - - H3 30m 30m\n\nIn the freezers"
+    expect without_padding(run_demo().stdout).contains(last_waiting)
+    ran = run_history("H3", "11:30:00")
+    expect rows_of(ran, :path) == [
+      "11:00:00Z H3 deck missing 10m 10m 30 30",
+      "11:10:00Z H3 deck inspected 0m 0m 870.0001 900.0001",
+      "11:10:00Z H3 deck missing 20m 20m 60 960.0001",
+    ]
+    expect rows_of(ran, :lost)
+      == ["Superior", "Standard", "Production"].map(grade => "{grade} 11:10:00Z H3 deck")
+  })
+}
+
+test "spoiled fish stays as it is, whatever is found next" with scenarios {
+  note = "gradeclock: H3 was found to be Production at 2027-01-05T11:20:00Z, "
+    + "but a lost grade never comes back\n"
+  (grade, stderr) = each(("below grade", ""), ("Production", note[..]))
+  spoiled = graded_log("11:10:00", "inspect,H3,,,,below grade")
+  options = each("--all", "--history H3")
+  with_demo(() => {
+    write_file("handling.csv", spoiled)
+    before = run_demo(options)
+    write_file("handling.csv", "{spoiled}2027-01-05T11:20:00Z,inspect,H3,,,,{grade}\n")
+    expect run_demo(options) == CommandResult { stdout: before.stdout, stderr }
+  })
+}
+
+test "a spoiled block spoils its pallet, but not the batch that it came from" with scenarios {
+  with_demo(() => {
+    write_graded("11:10:00", "inspect,K2,,,,below grade")
+    expect row_of("P1") == "P1 pallet hold -24 below grade 900.1551 - - H1 5h30m 0m"
+    expect row_of("B1") == "B1 batch bin 1.5 Standard 360 480 2h01m H1 5h30m 0m"
+  })
+}
+
+test "a policy's own grade called below grade is the one that's found" with scenarios {
+  with_demo(() => {
+    write_file("policy.json", demo_policy.replace("Standard", "below grade"))
+    write_graded("11:10:00", "inspect,H3,,,,below grade")
+    expect row_of("H3") == "H3 haul deck missing below grade 300.0001 480 1h00m H3 30m 30m"
   })
 }
