@@ -8,13 +8,19 @@ pub spec fn Factory.has_grade(self, name: Str) -> Bool {
   @policy.grades.any(grade => grade.name == name)
 }
 
+// An inspection can find whatever a report can call a lot.
+pub spec fn Factory.can_find(self, grade: Str) -> Bool {
+  @has_grade(grade) or grade == "below grade"
+}
+
 fn Factory.find_grade(self, name: Str) -> Size {
   @policy.grades.find_where(grade => grade.name == name) else fail Refusal.unknown_grade(name)
 }
 
 // The lot keeps its room, its haul and its minutes. If it had a better grade than `grade`, it's now
 // just over the limit of the grade before that. Otherwise it's as it was, and if it had lost that
-// grade, the inspection has been noted.
+// grade, the inspection has been noted. Unless it's one of the policy's, "below grade" comes after
+// them all, and can't be lost.
 pub spec fn Factory.has_inspected(self, name: Str, grade: Str, before: Factory) -> Bool {
   lot = @lots.get(name) else return false
   earlier = before.lots.get(name) else return false
@@ -26,14 +32,14 @@ pub spec fn Factory.has_inspected(self, name: Str, grade: Str, before: Factory) 
     and stay.room == earlier_stay.room
     and lot.carried.inspection_points.units - earlier.carried.inspection_points.units
       == @spent(name) - had
-    and any i in 0..grades.size {
-      grades[i].name == grade
+    and any i in 0..=grades.size {
+      (if i < grades.size { grades[i].name == grade } else { not @has_grade(grade) })
         and (if i > 0 and had <= grades[i - 1].limit.units {
           @spent(name) == grades[i - 1].limit.units + 1
         } else {
           lot == earlier and @arrivals == before.arrivals
         })
-        and if had > grades[i].limit.units {
+        and if i < grades.size and had > grades[i].limit.units {
           @overruled == before.overruled + [Inspection { lot: name, grade, at: @now }]
         } else {
           @overruled == before.overruled
@@ -44,7 +50,7 @@ pub spec fn Factory.has_inspected(self, name: Str, grade: Str, before: Factory) 
 // Gives a lot the grade that it was found to have, with the least exposure that gives that grade. A
 // lost grade never comes back, so finding a better one is only noted in `overruled`.
 pub fn Factory.inspect(edit self, name: Str, grade: Str) fails Refusal {
-  claim succeeds == ((old self).is_aboard(name) and @has_grade(grade))
+  claim succeeds == ((old self).is_aboard(name) and @can_find(grade))
   claim if fails {
     identical(self, old self)
   } else {
@@ -53,7 +59,7 @@ pub fn Factory.inspect(edit self, name: Str, grade: Str) fails Refusal {
 
   // The fish can't then be sold as better than it was found, and the inspection doesn't cost it the
   // grade that was found. Factory itself claims that no exposure goes down.
-  claim if succeeds {
+  claim if succeeds and @has_grade(grade) {
     any found in @policy.grades {
       found.name == grade
         and (@spent(name) <= found.limit.units) == ((old self).spent(name) <= found.limit.units)
@@ -61,6 +67,11 @@ pub fn Factory.inspect(edit self, name: Str, grade: Str) fails Refusal {
           if better.limit < found.limit { @spent(name) > better.limit.units }
         }
     }
+  }
+
+  // Fish that's found to be below grade can't be sold as any grade.
+  claim if succeeds and not @has_grade(grade) {
+    every each in @policy.grades { @spent(name) > each.limit.units }
   }
 
   // No other lot changes, even one that was made from this one, and nor does its path.

@@ -38,7 +38,7 @@ pub spec fn can_happen(ship: Factory, event: Event) -> Bool {
     :add(lot, ingredients) =>
       ship.is_aboard(lot) and ship.can_mix(ingredients) and ingredients.all(each => each.lot != lot)
     :finish(lot) => ship.is_aboard(lot)
-    :inspect(lot, grade) => ship.is_aboard(lot) and ship.has_grade(grade)
+    :inspect(lot, grade) => ship.is_aboard(lot) and ship.can_find(grade)
   }
 }
 

@@ -49,6 +49,13 @@ table Weather | celsius: Celsius? | cost: Int {
   broken      | -127              | 30_000
 }
 
+// `least` is the lowest cost that gives the grade.
+table Finding | grade: Str    | least: Int {
+  sound       | "A"           | 0
+  bruised     | "B"           | 1_000_001
+  spoiled     | "below grade" | 3_000_001
+}
+
 type Spot = deck | bin | freezer | hold
 type Pause = Int where 0 <= it <= 45
 
@@ -60,7 +67,7 @@ type Step =
   | finish(u8)
   | repack(Spot, u8, Bool, u8, Bool)
   | add(u8, u8, Bool)
-  | inspect(u8, is_bruised: Bool)
+  | inspect(u8, Finding)
 
 data Bill { cost: Int = 0, measured: Int = 0, missing: Int = 0 }
 data Fish { name: Text, spot: Spot?, bill: Bill = Bill {} }
@@ -140,10 +147,10 @@ fn Model.perform(edit self, step: Step) -> Event? {
       ingredient = @pour(from, into, is_used_up)
       Event.add(@fish[into].name, [ingredient])
     }
-    :inspect(choice, is_bruised) => {
+    :inspect(choice, finding) => {
       edit fish = @fish[try @pick(choice)]
-      if is_bruised and model_grade(fish.bill.cost) == "A" { fish.bill.cost = 1_000_001 }
-      Event.inspect(fish.name, if is_bruised { "B" } else { "A" })
+      fish.bill.cost = max(fish.bill.cost, finding.least)
+      Event.inspect(fish.name, finding.grade)
     }
   }
 }

@@ -219,10 +219,11 @@ fn Boat.handle_any_lot(edit self, edit rng: Rng) -> Text {
 fn Boat.inspect_any_lot(edit self, edit rng: Rng) -> Text? {
   aboard = List.filled_by(@fish.size, i => i).filter(i => @fish[i].room is not none)
   edit fish = @fish[try rng.choice(aboard)]
-  found = rng.below(@rules.limits.size)
+  found = rng.below(@rules.limits.size + 1)
+  grade: Text = if found < @rules.limits.size { "G{found}" } else { "below grade" }
   least = if found == 0 { 0 } else { @rules.limits[found - 1] + 1 }
-  if fish.bill.spent > @rules.limits[found] {
-    @notes += "gradeclock: {fish.name} was found to be G{found} at {clock(@minute)}, "
+  if @rules.limits.get(found) is some(limit) and fish.bill.spent > limit {
+    @notes += "gradeclock: {fish.name} was found to be {grade} at {clock(@minute)}, "
     @notes += "but a lost grade never comes back\n"
   } else if fish.bill.spent < least {
     (room, change) = (try fish.room, least - fish.bill.spent)
@@ -231,7 +232,7 @@ fn Boat.inspect_any_lot(edit self, edit rng: Rng) -> Text? {
     fish.bill.spent = least
   }
 
-  "inspect,{fish.name},,,,G{found}"
+  "inspect,{fish.name},,,,{grade}"
 }
 
 data Line { title: Text, drops_in: Int?, text: Text }
