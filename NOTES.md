@@ -44,7 +44,7 @@ None.
 - A history's path follows the ingredient that the exposure came from, with ties as above. So adding worse fish to a lot replaces its earlier path.
 - A visit that was charged no minute has no row in a path, and doesn't split a stay. Nor does a move to the same room, or an add after which the lot keeps its own exposure.
 - An inspection that finds a worse grade sets the lot's exposure to the least that gives it, which is 0.0001 above the limit of the grade before. One that finds the lot's own grade changes nothing.
-- An inspection is compared with the lot's exposure at the start of its minute, after any earlier rows of that minute. Every grade is better than "below grade".
+- An inspection is compared with the lot's exposure at the start of its minute, after any earlier rows of that minute.
 - An inspection that changed the exposure is a stay of its own, even during a visit that was charged no minute. Two in one minute are two stays. One that changed nothing isn't in a history.
 - Fish only travels forward. What's added to a bin after a block was taken from it isn't in that block, even if both rows have the same time.
 - Fish may come back to a lot that it once left, but no lot is listed as having gone into itself.

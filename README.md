@@ -80,12 +80,14 @@ Some sensors give -127 when they fail, so **a reading below -100 °C counts in e
 | `move` | It goes to another room | `room` |
 | `batch`, `block`, `pallet` | It's made from other lots | `room`, and `all_of`, `part_of` or both |
 | `add` | Other lots are added to it | `all_of`, `part_of` or both |
-| `inspect` | It's found to be of one of the policy's grades | `found_grade` |
+| `inspect` | It's found to be of one of the policy's grades, or `below grade` | `found_grade` |
 | `finish` | It's landed, discarded or empty, and its clock stops | |
 
 `all_of` lists the lots that are used up, separated by spaces. What's left of a lot in `part_of` stays where it is, and keeps spending.
 
 A log without inspections may leave out the column `found_grade`. A lot that's found to be worse than its grade takes the grade that was found, with the least exposure that gives it, which is 240.0001 for the demo's Standard. Its clock runs on from there, and lots that were already made from it don't change. Finding the grade that it has changes nothing. **Nor does finding a better one,** since a lost grade never comes back. The command then names that inspection on standard error, and still prints the report.
+
+For spoiled fish, enter `below grade`, spelled as the report prints it. That works like any worse grade, and gives 0.0001 above the last grade's limit. A lot that's already below grade doesn't change, and gets no note. If the policy has its own grade of that name, that one is meant.
 
 Times need seconds and an offset, so that a clock change can't repeat an hour. Rows may be in any order, and those with the same time apply from the top. A log may also use semicolons with decimal commas, as a Norwegian spreadsheet does. With any separator, a `celsius` may begin with a typographic minus (−, U+2212) in place of a hyphen. The report prints a hyphen.
 
@@ -126,7 +128,7 @@ These hold for every policy. **Of a `Factory`,** for every call that returns:
 
 - A lot's exposure never goes down, and more exposure never gives a better grade. So a lost grade stays lost.
 - A mix (a new batch, block or pallet, or a lot that's added to) has exactly the worst exposure among its ingredients, with that ingredient's haul and minutes. In a tie it takes the first one's, and a lot that's added to keeps its own. What's used up is finished in that minute, and what's left over stays where it was.
-- An inspection is accepted if its lot is aboard and its grade is in the policy, and is refused otherwise. Finding a worse grade gives the lot the least exposure for that grade. Finding the same or a better grade leaves the lot as it was, and a better one is noted in `overruled`. The lot keeps its room, haul and minutes, and no other lot changes, even one that was made from it.
+- An inspection is accepted if its lot is aboard and its grade is in the policy or is `below grade`, and is refused otherwise. Unless the policy has a grade of that name, fish that's found to be `below grade` is then past every limit. Finding a worse grade gives the lot the least exposure for that grade. Finding the same or a better grade leaves the lot as it was, and a better one is noted in `overruled`. The lot keeps its room, haul and minutes, and no other lot changes, even one that was made from it.
 - A lot's counted minutes equal the time from its haul until now, or until it was finished. As time passes, each lot aboard pays for each minute once, at its room's rate. A move costs nothing.
 - No action moves, stops or charges a lot that it doesn't name, and a reading changes no lot. A finished lot never changes, and a refused action changes nothing.
 - A minute with no temperature is counted as missing and costs the cautious rate, and no measured minute costs more. Whatever its path, a lot has paid at least that rate for each of its missing minutes.

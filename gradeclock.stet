@@ -5,7 +5,7 @@ pub module
 part inspecting, mixing
 
 import ./meter { Exposure, Meter, Minute, Reading }
-import ./policy { Celsius, Points, Policy }
+import ./policy { Celsius, Points, Policy, below_grade }
 
 pub type Kind = haul | batch | block | pallet
 pub type Product = Kind where it != :haul

@@ -176,7 +176,7 @@ test "an inspection never gives back a grade, and one that tries is noted" {
   expect ship.overruled == [Inspection { lot: "newer", grade, at: minute }]
 }
 
-test "an inspection needs a lot that's aboard, and one of the policy's grades" {
+test "an inspection needs a lot that's aboard, and a grade that's known" {
   var ship = two_hauls()
   ship.finish("older")
   before = copy ship

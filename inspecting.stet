@@ -13,8 +13,11 @@ pub spec fn Factory.can_find(self, grade: Str) -> Bool {
   @has_grade(grade) or grade == "below grade"
 }
 
+// How many grades are better than this one.
 fn Factory.find_grade(self, name: Str) -> Size {
-  @policy.grades.find_where(grade => grade.name == name) else fail Refusal.unknown_grade(name)
+  if @policy.grades.find_where(grade => grade.name == name) is some(position) { return position }
+  if name != below_grade { fail Refusal.unknown_grade(name) }
+  @policy.grades.size
 }
 
 // The lot keeps its room, its haul and its minutes. If it had a better grade than `grade`, it's now

@@ -23,6 +23,9 @@ pub data Band { up_to_celsius: Celsius, rate: Rate }
 // Fish keeps a grade until its exposure is above the limit.
 pub data Grade { name: Name, limit: Limit }
 
+// What fish is called once it's past the last grade's limit.
+pub const below_grade = "below grade"
+
 // The deck is anywhere that fish waits, including the bins and the factory floor.
 pub type Zone = deck | freezer | hold
 

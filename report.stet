@@ -7,7 +7,7 @@ import ./gradeclock { Factory, Origin }
 import ./history { History, Loss, Stay }
 import ./meter { Minute }
 import ./outlook { Stage, Standing }
-import ./policy { Celsius }
+import ./policy { Celsius, below_grade }
 
 const headings: List<Text> = [
   "Lot", "Kind", "Room", "°C", "Grade", "Spent", "Limit", "Drops in", "Haul", "Counted", "Missing",
@@ -55,7 +55,7 @@ fn row(standing: Standing) -> List<Text> {
     standing.kind.name,
     standing.room?.name else "-",
     if standing.room is none { "-" } else { temperature_cell(standing.temperature) },
-    standing.grade?.name else "below grade",
+    standing.grade?.name else below_grade,
     exposure.points.text().without_trailing_zeros(),
     if standing.grade is some(grade) { grade.limit.text().without_trailing_zeros() } else { "-" },
     if standing.minutes_to_drop is some(minutes) { span(minutes) } else { "-" },
