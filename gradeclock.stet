@@ -309,7 +309,7 @@ pub fn Factory.advance(edit self, to: Minute) fails Refusal {
 }
 
 // The temperature applies from the present minute on, or from the next if the sensor has failed in
-// this one. Pass none if the sensor has failed.
+// this one. Pass none if the sensor has failed. A reading below -100 °C means the same.
 pub fn Factory.record_temperature(edit self, room: Str, temperature: Celsius?) fails Refusal {
   claim succeeds == @has_room(room)
   claim if fails { identical(self, old self) }

@@ -113,6 +113,7 @@ fn through_open_quote(text: Str) -> Str {
   text
 }
 
+// A quote that the reader found to be unclosed may be closed further down the log.
 fn refuse(error: csv.ParseError) -> never {
   if error.kind == :unclosed_quote { fail BadRow { line: error.line, problem: :open_quote } }
   fail error
