@@ -4,26 +4,20 @@
 None.
 
 ## Rules that must always hold
-1. A lot's exposure never goes down as time passes on the same records.
-2. A lost grade never comes back, however cold the fish gets, and whatever an inspection finds. On the same files, a later report never shows less exposure or a better grade.
-3. A mix takes the worst exposure among its ingredients, so repacking never hides bad fish.
-4. Every minute since hauling is counted exactly once.
-5. A minute with no temperature is charged at the cautious rate, and never costs less than a measured one.
-6. The waiting fish that will drop a grade first is listed first, and no waiting fish is left off the list or listed twice.
-7. No row of a log, and no text under an empty heading, is left out without a word.
-8. A minute in which the sensor failed is charged at the cautious rate, and a cold reading never hides a costlier temperature from the same minute.
-9. A log gives the same report in either encoding, and with either minus. The exception is a Windows-1252 log that's also valid UTF-8, which is read as UTF-8.
-10. A history agrees exactly with the report. Its stays follow each other without a gap or an overlap, their points, minutes and missing minutes add up to the lot's, and it lists just the grades that the lot has lost.
-11. A trace leaves out no lot that the fish reached, and names none that it didn't. Another lot is made from a haul exactly when that haul went into it, with `--all`.
-12. An inspection changes only the lot that it names, and not those already made from it.
-13. A reading below -100 °C that's accepted gives the same reports and histories as an empty one.
+1. On the same records, a lot's exposure never goes down and a lost grade never comes back, however cold the fish gets and whatever an inspection finds.
+2. A mix takes the worst exposure among its ingredients, so repacking never hides bad fish.
+3. Every minute since hauling is counted exactly once.
+4. A minute with no temperature, or in which the sensor failed, is charged at the cautious rate, and no measured minute costs more. An accepted reading below -100 °C is the same failure as an empty one. A cold reading never hides a costlier one from the same minute.
+5. The waiting fish that will drop a grade first is listed first, and no waiting fish is left off the list or listed twice.
+6. No row of a log, and no text under an empty heading, is left out without a word.
+7. A log gives the same report in either encoding, and with either minus. The exception is a Windows-1252 log that's also valid UTF-8, which is read as UTF-8.
+8. A history agrees exactly with the report. Its stays follow each other without a gap or an overlap, their points, minutes and missing minutes add up to the lot's, and it lists just the grades that the lot has lost.
+9. A trace leaves out no lot that the fish reached, and names none that it didn't. Another lot is made from a haul exactly when that haul went into it, with `--all`.
+10. An inspection changes only the lot that it names, and not those already made from it.
 
 ## Other rules
-- A report follows from the files that it's given. A late or corrected row may change a grade either way, and the command saves nothing. "Never decreases" is about time passing on the same records.
 - A room has one sensor.
-- The policy says how long a reading lasts.
-- A forecast assumes that readings keep coming.
-- Heat above every band is measured, and costs the cautious rate. A cautious rate below a band's is refused.
+- Heat above every band isn't counted as missing, though it costs the cautious rate.
 - A pallet is a mix. It takes its worst block's exposure, and so does whatever is later taken off it.
 - Waiting fish is whatever is in a deck room, including frozen fish that was brought out again.
 - A policy's bands and grade limits must rise strictly, and its grades and rooms need distinct names. Rates needn't rise with temperature.
@@ -43,7 +37,6 @@ None.
 - The report's heading gives its time in UTC, and so does every time in a history.
 - A history's path follows the ingredient that the exposure came from, with ties as above. So adding worse fish to a lot replaces its earlier path.
 - A visit that was charged no minute has no row in a path, and doesn't split a stay. Nor does a move to the same room, or an add after which the lot keeps its own exposure.
-- An inspection that finds a worse grade sets the lot's exposure to the least that gives it, which is 0.0001 above the limit of the grade before. One that finds the lot's own grade changes nothing.
 - An inspection is compared with the lot's exposure at the start of its minute, after any earlier rows of that minute.
 - An inspection that changed the exposure is a stay of its own, even during a visit that was charged no minute. Two in one minute are two stays. One that changed nothing isn't in a history.
 - Fish only travels forward. What's added to a bin after a block was taken from it isn't in that block, even if both rows have the same time.
