@@ -1,29 +1,12 @@
 // These tests run the real main on a simulated machine.
 import gradeclock/policy { Points }
 import server/scenarios { CommandResult, run_command, write_file }
+import ./scenes {
+  Part, demo_handling, demo_policy, demo_temperatures, files, graded_demo, handling_header, log_of,
+  refusal, row_of, rows_of, run, temperature_header, with_demo, without_padding, write_handling,
+  write_policy, write_temperatures,
+}
 import ./trips { Trip, any_trip }
-
-const demo_policy: Str = embed "../../demo/policy.json"
-const demo_handling: Str = embed "../../demo/handling.csv"
-const demo_temperatures: Str = embed "../../demo/temperatures.csv"
-const files = "policy.json handling.csv temperatures.csv"
-
-fn with_demo(scene: fn()) {
-  scenarios.run(
-    main,
-    autostart: false,
-    files: [
-      ("policy.json", demo_policy),
-      ("handling.csv", demo_handling),
-      ("temperatures.csv", demo_temperatures),
-    ],
-    scene,
-  )
-}
-
-fn run_demo(options: Str = "") -> CommandResult {
-  run_command("{files} --at 2027-01-05T12:30:00+01:00 {options}")
-}
 
 // The figures were worked out by hand.
 test "the demo's report" with scenarios {
@@ -42,38 +25,32 @@ test "the demo's report" with scenarios {
 
     """
   with_demo(() => {
-    expect run_demo() == CommandResult { stdout: expected }
-    expect run_demo("--all").stdout.starts_with("{expected}\nUsed up or finished: 3 lots\n")
+    expect run() == CommandResult { stdout: expected }
+    expect run_command("{files} --at 2027-01-05T12:30:00+01:00") == run()
+    expect run("--all").stdout.starts_with("{expected}\nUsed up or finished: 3 lots\n")
   })
 }
 
 test "without --at, the report runs up to now, and says what it left out" with scenarios {
   with_demo(() => {
-    write_file("temperatures.csv", "time,room,celsius\n9999-01-01T00:00:00Z,deck,1\n")
-    write_file(
-      "handling.csv",
-      "time,action,lot,room,all_of,part_of\n{Clock.now() - 10m},haul,H1,deck,,\n",
-    )
+    write_temperatures("{temperature_header}\n9999-01-01T00:00:00Z,deck,1\n")
+    write_handling("{handling_header}\n{Clock.now() - 10m},haul,H1,deck,,\n")
     ran = run_command(files)
     expect ran.exit_code == 0 and ran.stdout.contains("H1        10m      10m")
     expect ran.stderr.starts_with("gradeclock: left out 1 row dated after ")
   })
 }
 
-fn refusal(message: Str) -> CommandResult {
-  CommandResult { exit_code: 1, stderr: "gradeclock: {message}\n" }
-}
-
 test "a mistake names its file and line, and no report is printed" with scenarios {
   with_demo(() => {
-    write_file("handling.csv", demo_handling.replace("add,P1,,K2", "add,P1,,K1"))
-    expect run_demo() == refusal("handling.csv: line 10: K1 was already used up or finished")
-    write_file("temperatures.csv", demo_temperatures.replace("deck,5", "dekk,5"))
-    expect run_demo() == refusal("temperatures.csv: line 2: the policy has no room called dekk")
-    write_file("handling.csv", demo_handling.replace("move,H1,bin", "move,H1,"))
-    expect run_demo() == refusal("handling.csv: line 3: this action needs a room")
-    write_file("policy.json", demo_policy.replace("Standard", "Superior"))
-    expect run_demo() == refusal("policy.json: two grades have the same name")
+    write_handling(demo_handling.replace("add,P1,,K2", "add,P1,,K1"))
+    expect run() == refusal("handling.csv: line 10: K1 was already used up or finished")
+    write_temperatures(demo_temperatures.replace("deck,5", "dekk,5"))
+    expect run() == refusal("temperatures.csv: line 2: the policy has no room called dekk")
+    write_handling(demo_handling.replace("move,H1,bin", "move,H1,"))
+    expect run() == refusal("handling.csv: line 3: this action needs a room")
+    write_policy(demo_policy.replace("Standard", "Superior"))
+    expect run() == refusal("policy.json: two grades have the same name")
     expect run_command("a b c") == refusal("a: no such file or folder")
     expect run_command("{files} --at noon").exit_code == 2
   })
@@ -91,31 +68,29 @@ test "a row that could hide exposure is refused" with scenarios {
     ),
   )
   with_demo(() => {
-    write_file("handling.csv", "{demo_handling}2027-01-05T11:20:00Z,{cells}\n")
-    expect run_demo() == refusal("handling.csv: {message}")
+    write_handling(log_of(demo_handling, ["11:20:00,{cells}"]))
+    expect run() == refusal("handling.csv: {message}")
   })
 }
 
 test "4,5 degrees in a comma-separated log isn't read as 4" with scenarios {
   with_demo(() => {
-    write_file("temperatures.csv", demo_temperatures.replace("deck,5", "deck,4,5"))
-    expect run_demo() == refusal(
+    write_temperatures(demo_temperatures.replace("deck,5", "deck,4,5"))
+    expect run() == refusal(
       "temperatures.csv: a row has a different number of cells than the header, on line 2"
     )
   })
 }
 
 test "ditto marks in a column of notes don't hide a move to the deck" with scenarios {
-  handling = """
-    time,action,lot,room,all_of,part_of,note
-    2027-01-05T07:00:00Z,haul,H1,deck,,,cod
-    2027-01-05T07:10:00Z,block,K1,freezer,H1,,"
-    2027-01-05T08:00:00Z,move,K1,deck,,,"
-
-    """
+  handling = log_of("{handling_header},note", [
+    "07:00:00,haul,H1,deck,,,cod",
+    `07:10:00,block,K1,freezer,H1,,"`,
+    `08:00:00,move,K1,deck,,,"`,
+  ])
   with_demo(() => {
-    write_file("handling.csv", handling)
-    expect run_demo() == refusal("handling.csv: line 3: {open_quote}")
+    write_handling(handling)
+    expect run() == refusal("handling.csv: line 3: {open_quote}")
   })
 }
 
@@ -137,15 +112,11 @@ test "a damaged file never causes a panic" (which: u8, position: u16, new_byte: 
 
 fn with_trip(trip: Trip, scene: fn()) {
   with_demo(() => {
-    write_file("policy.json", trip.policy)
-    write_file("handling.csv", trip.handling)
-    write_file("temperatures.csv", trip.temperatures)
+    write_policy(trip.policy)
+    write_handling(trip.handling)
+    write_temperatures(trip.temperatures)
     scene()
   })
-}
-
-fn without_padding(text: Str) -> Text {
-  text.split('\n').map(line => line.words().list().join(" ")).join("\n")
 }
 
 test "any policy and trip give the model's reports" (seed: u32, is_inspected: Bool) with scenarios {
@@ -214,32 +185,18 @@ test "on the same files, a later report is never better" (seed: u32, is_inspecte
   })
 }
 
-// The hold's temperature log, from rows such as "06:00:10,-26".
-fn hold_log(rows: [Str]) -> Text {
-  "time,room,celsius\n" + rows.map(row => "2027-01-05T{row.replace(",", "Z,hold,")}\n").join("")
-}
-
-// Reports on H1, which was hauled into the hold at 06:00.
-fn run_hold(temperatures: [u8], at: Str = "07:30:00") -> CommandResult {
-  write_file(
-    "handling.csv",
-    "time,action,lot,room,all_of,part_of\n2027-01-05T06:00:00Z,haul,H1,hold,,\n",
-  )
-  write_file("temperatures.csv", temperatures)
-  run_command("{files} --at 2027-01-05T{at}Z")
-}
-
-fn last_line(ran: CommandResult) -> Text {
-  without_padding(ran.stdout.lines().last() else panic("there's no report"))
-}
+// A handling log in which H1 is hauled into the hold at 06:00.
+const hold_haul: Text = log_of(handling_header, ["06:00:00,haul,H1,hold,,"])
 
 test "a sensor that recovers within its minute costs only that minute" with scenarios {
   with_demo(() => {
-    log = hold_log(["06:00:10,", "06:00:40,-26"])
-    expect last_line(run_hold(log)) == "H1 haul hold -26 Superior 3.089 240 164d12h32m H1 1h30m 1m"
-    expect last_line(run_hold(log, at: "06:00:50"))
-      == "H1 haul hold missing Superior 0 240 1h21m H1 0m 0m"
-    expect last_line(run_hold(log, at: "08:10:00"))
+    write_handling(hold_haul)
+    write_temperatures(log_of(temperature_header, ["06:00:10,hold,", "06:00:40,hold,-26"]))
+    ran = run(at: "07:30:00")
+    expect row_of(ran, "H1") == "H1 haul hold -26 Superior 3.089 240 164d12h32m H1 1h30m 1m"
+    expect without_padding(ran.stdout).ends_with("\n{row_of(ran, "H1")}\n")
+    expect row_of(run(at: "06:00:50"), "H1") == "H1 haul hold missing Superior 0 240 1h21m H1 0m 0m"
+    expect row_of(run(at: "08:10:00"), "H1")
       == "H1 haul hold missing Superior 33.119 240 1h09m H1 2h10m 11m"
   })
 }
@@ -248,24 +205,33 @@ test "a minute's last reading says if the sensor is back, and its costliest stan
   recovered = "H1 haul hold -26 Superior 3.089 240 164d12h32m H1 1h30m 1m"
   warmer = "H1 haul hold -20 Superior 3.89 240 16d09h32m H1 1h30m 1m"
   failed = "H1 haul hold missing Standard 270 480 1h11m H1 1h30m 1h30m"
-  with_demo(() => {
-    expect last_line(run_hold(hold_log(["06:00:10,-26", "06:00:40,"]))) == failed
-    expect last_line(run_hold(hold_log(["06:00:05,-20", "06:00:20,", "06:00:50,-26"]))) == warmer
-
+  cases: List<(List<Text>, Str)> = [
+    (["06:00:10,hold,-26", "06:00:40,hold,"], failed),
+    (["06:00:05,hold,-20", "06:00:20,hold,", "06:00:50,hold,-26"], warmer),
     // Last goes by time, and then by the order given.
-    expect last_line(run_hold(hold_log(["06:00:40,-26", "06:00:10,"]))) == recovered
-    expect last_line(run_hold(hold_log(["06:00:00,", "06:00:00,-26"]))) == recovered
-    expect last_line(run_hold(hold_log(["06:00:00,-26", "06:00:00,"]))) == failed
+    (["06:00:40,hold,-26", "06:00:10,hold,"], recovered),
+    (["06:00:00,hold,", "06:00:00,hold,-26"], recovered),
+    (["06:00:00,hold,-26", "06:00:00,hold,"], failed),
+  ]
+  with_demo(() => {
+    write_handling(hold_haul)
+    for (readings, expected) in cases {
+      write_temperatures(log_of(temperature_header, readings))
+      expect row_of(run(at: "07:30:00"), "H1") == expected
+    }
   })
 }
 
 test "a temperature may begin with a typographic minus" with scenarios {
   log = each(
-    "time;room;celsius\n2027-01-05T06:00:00Z;hold;−26,5\n",
-    "time,room,celsius\n2027-01-05T06:00:00Z,hold,−26.5\n",
+    log_of("time;room;celsius", ["06:00:00;hold;−26,5"]),
+    log_of(temperature_header, ["06:00:00,hold,−26.5"]),
   )
   with_demo(() => {
-    expect last_line(run_hold(log)) == "H1 haul hold -26.5 Superior 0.09 240 166d14h31m H1 1h30m 0m"
+    write_handling(hold_haul)
+    write_temperatures(log)
+    expect row_of(run(at: "07:30:00"), "H1")
+      == "H1 haul hold -26.5 Superior 0.09 240 166d14h31m H1 1h30m 0m"
   })
 }
 
@@ -278,8 +244,9 @@ test "a typographic minus doesn't make a bad temperature good" with scenarios {
     ("−", not_a_number),
   )
   with_demo(() => {
-    expect run_hold(hold_log(["05:00:00,-26", "06:00:00,{cell}"]))
-      == refusal("temperatures.csv: celsius: {problem}, on line 3")
+    write_handling(hold_haul)
+    write_temperatures(log_of(temperature_header, ["05:00:00,hold,-26", "06:00:00,hold,{cell}"]))
+    expect run(at: "07:30:00") == refusal("temperatures.csv: celsius: {problem}, on line 3")
   })
 }
 
@@ -295,8 +262,8 @@ fn saved_as(encoding: Encoding, text: Str) -> List<u8> {
 }
 
 test "either log may be in Windows-1252" with scenarios {
-  handling = "time;action;lot;room;all_of;part_of\r\n2027-01-05T06:00:00Z;haul;Blå1;kjølerom;;\r\n"
-  temperatures = "time;room;celsius;note\r\n2027-01-05T06:00:00Z;kjølerom;-26,5;dør åpen\r\n"
+  handling = log_of(handling_header.replace(",", ";"), ["06:00:00;haul;Blå1;kjølerom;;"])
+  temperatures = log_of("time;room;celsius;note", ["06:00:00;kjølerom;-26,5;dør åpen"])
   expected = """
     Grades at 2027-01-05T07:30:00Z
 
@@ -308,23 +275,21 @@ test "either log may be in Windows-1252" with scenarios {
 
     """
   with_demo(() => {
-    write_file("policy.json", demo_policy.replace(`"name": "hold"`, `"name": "kjølerom"`))
-    write_file("handling.csv", saved_as(each(Encoding.all), handling))
-    write_file("temperatures.csv", saved_as(each(Encoding.all), temperatures))
-    expect run_command("{files} --at 2027-01-05T07:30:00Z") == CommandResult { stdout: expected }
+    write_policy(demo_policy.replace(`"name": "hold"`, `"name": "kjølerom"`))
+    write_handling(saved_as(each(Encoding.all), handling.replace("\n", "\r\n")))
+    write_temperatures(saved_as(each(Encoding.all), temperatures.replace("\n", "\r\n")))
+    expect run(at: "07:30:00") == CommandResult { stdout: expected }
   })
 }
 
 test "a mistake in a Windows-1252 log names its line and its lot" with scenarios {
-  handling = """
-    time,action,lot,room,all_of,part_of
-    2027-01-05T06:00:00Z,haul,Blå1,deck,,
-    2027-01-05T06:10:00Z,move,Blå2,hold,,
-
-    """
+  handling = log_of(handling_header, [
+    "06:00:00,haul,Blå1,deck,,",
+    "06:10:00,move,Blå2,hold,,",
+  ])
   with_demo(() => {
-    write_file("handling.csv", saved_as(:windows_1252, handling))
-    expect run_demo() == refusal("handling.csv: line 3: there's no lot called Blå2 at that time")
+    write_handling(saved_as(:windows_1252, handling))
+    expect run() == refusal("handling.csv: line 3: there's no lot called Blå2 at that time")
   })
 }
 
@@ -332,30 +297,25 @@ test "every character of Windows-1252 is read as it is in UTF-8" with scenarios 
   // The bytes of the first name would be å in UTF-8, but the whole file decides.
   characters = windows_extras.char_list() + List.filled_by(0x60, i => Char(u8(0xa0 + i)))
   names = ["Ã¥"] + characters.map(char => "H{char}")
-  handling = "time,action,lot,room,all_of,part_of\n"
-    + names.map(name => "2027-01-05T06:00:00Z,haul,{name},deck,,\n").join("")
+  handling = log_of(handling_header, names.map(name => "06:00:00,haul,{name},deck,,"))
   with_demo(() => {
-    write_file("handling.csv", handling)
-    expected = run_demo()
+    write_handling(handling)
+    expected = run()
     expect expected.stdout.contains("Waiting to be frozen: 129 lots")
-    write_file("handling.csv", saved_as(:windows_1252, handling))
-    expect run_demo() == expected
+    write_handling(saved_as(:windows_1252, handling))
+    expect run() == expected
   })
 }
 
 test "a log in UTF-16, or a policy in Windows-1252, is refused" with scenarios {
   with_demo(() => {
     mark: List<u8> = [0xff, 0xfe]
-    write_file("handling.csv", mark + demo_handling.bytes.flat_map(byte => [byte, 0]))
-    ran = run_demo()
+    write_handling(mark + demo_handling.bytes.flat_map(byte => [byte, 0]))
+    ran = run()
     expect ran.exit_code == 1 and ran.stderr.starts_with("gradeclock: handling.csv: ")
-    write_file("policy.json", saved_as(:windows_1252, demo_policy.replace("Standard", "Første")))
-    expect run_demo() == refusal("policy.json: it isn't UTF-8 text")
+    write_policy(saved_as(:windows_1252, demo_policy.replace("Standard", "Første")))
+    expect run() == refusal("policy.json: it isn't UTF-8 text")
   })
-}
-
-fn run_history(lot: Str, at: Str, options: Str = "") -> CommandResult {
-  run_command("{files} --at 2027-01-05T{at}Z --history {lot} {options}")
 }
 
 test "a pallet's history follows its worst block" with scenarios {
@@ -383,18 +343,8 @@ test "a pallet's history follows its worst block" with scenarios {
 
     """
   with_demo(() => {
-    expect run_history("P1", "11:30:00") == CommandResult { stdout: expected }
+    expect run("--history P1") == CommandResult { stdout: expected }
   })
-}
-
-// The parts of a history, in order.
-type Part = heading | path | lost | made_from | went_into
-
-// A part's rows, without its title and its columns' headings.
-fn rows_of(ran: CommandResult, part: Part) -> List<Text> {
-  text = without_padding(ran.stdout.split_text("\n\n").list()[Int(part)])
-  lines = text.lines()
-  lines[min(2, lines.size)..].map(line => line.replace("2027-01-05T", ""))
 }
 
 fn names_in(ran: CommandResult, part: Part) -> List<Text> {
@@ -427,8 +377,8 @@ test "a haul's history has the grades that it lost, and the lots that it went in
 
     """
   with_demo(() => {
-    expect run_history("H2", "11:30:00") == CommandResult { stdout: expected }
-    with_all = run_history("H2", "11:30:00", "--all")
+    expect run("--history H2") == CommandResult { stdout: expected }
+    with_all = run("--history H2 --all")
     expect with_all.stdout.contains("Went into: 3 lots\n")
     expect names_in(with_all, :went_into) == ["B1", "K2", "P1"]
   })
@@ -437,17 +387,17 @@ test "a haul's history has the grades that it lost, and the lots that it went in
 test "a history needs a lot that exists at that time, and files with no mistake" with scenarios {
   with_demo(() => {
     note = "gradeclock: left out 3 rows dated after 2027-01-05T10:59:59Z\n"
-    expect run_history("H3", "10:59:59") == CommandResult {
+    expect run("--history H3", at: "10:59:59") == CommandResult {
       exit_code: 1,
       stderr: "{note}gradeclock: there's no lot called H3 at that time\n",
     }
 
-    expect run_history("p1", "11:30:00") == refusal("there's no lot called p1 at that time")
-    expect run_demo("--history").exit_code == 2
-    expect run_demo("--history=").exit_code == 2
-    expect run_demo("--history --all").exit_code == 2
-    write_file("handling.csv", demo_handling.replace("add,P1,,K2", "add,P1,,K1"))
-    expect run_history("H3", "11:30:00")
+    expect run("--history p1") == refusal("there's no lot called p1 at that time")
+    expect run("--history").exit_code == 2
+    expect run("--history=").exit_code == 2
+    expect run("--history --all").exit_code == 2
+    write_handling(demo_handling.replace("add,P1,,K2", "add,P1,,K1"))
+    expect run("--history H3")
       == refusal("handling.csv: line 10: K1 was already used up or finished")
   })
 }
@@ -460,36 +410,26 @@ test "a history is for the report's time, and a lot that's used up has one" with
     "10:30:00Z P1 hold -24 30m 0m 0.3 90.51",
   ]
   with_demo(() => {
-    pallet = run_history("P1", "11:00:00")
+    pallet = run("--history P1", at: "11:00:00")
     expect rows_of(pallet, :path) == stays and names_in(pallet, :made_from) == ["H1"]
-    block = run_history("K1", "11:30:00")
+    block = run("--history K1")
     expect rows_of(block, :path) == stays[..3] and names_in(block, :went_into) == ["P1"]
   })
 }
 
-// A log of rows that begin with a time of day, as in "06:00:00,deck,5".
-fn day_log(header: Str, rows: [Str]) -> Text {
-  "{header}\n" + rows.map(row => "2027-01-05T{row[..8]}Z{row[8..]}\n").join("")
-}
-
-fn write_logs(handling: [Str], temperatures: [Str]) {
-  write_file("handling.csv", day_log("time,action,lot,room,all_of,part_of", handling))
-  write_file("temperatures.csv", day_log("time,room,celsius", temperatures))
-}
-
 test "a grade is lost in the room that its last minute was charged to" with scenarios {
   with_demo(() => {
-    write_logs(
-      ["06:00:00,haul,H1,deck,,", "08:01:00,move,H1,freezer,,"],
-      [
-        "06:00:00,deck,5", "07:00:00,deck,7", "08:00:00,deck,6", "08:01:00,deck,11",
-        "08:00:00,freezer,-30",
-      ],
-    )
-    on_the_limit = run_history("H1", "08:00:00")
+    write_handling(log_of(handling_header, [
+      "06:00:00,haul,H1,deck,,", "08:01:00,move,H1,freezer,,",
+    ]))
+    write_temperatures(log_of(temperature_header, [
+      "06:00:00,deck,5", "07:00:00,deck,7", "08:00:00,deck,6", "08:01:00,deck,11",
+      "08:00:00,freezer,-30",
+    ]))
+    on_the_limit = run("--history H1", at: "08:00:00")
     expect rows_of(on_the_limit, :path) == ["06:00:00Z H1 deck 7 2h00m 0m 240 240"]
     expect rows_of(on_the_limit, :lost).is_empty()
-    later = run_history("H1", "09:00:00")
+    later = run("--history H1", at: "09:00:00")
     expect rows_of(later, :path)
       == ["06:00:00Z H1 deck 7 2h01m 0m 242 242", "08:01:00Z H1 freezer -30 59m 0m 0.059 242.059"]
     expect rows_of(later, :lost) == ["Superior 08:01:00Z H1 deck"]
@@ -498,64 +438,47 @@ test "a grade is lost in the room that its last minute was charged to" with scen
 
 test "a visit within one minute doesn't split a stay" with scenarios {
   with_demo(() => {
-    write_logs(
-      [
-        "06:00:00,haul,H1,bin,,", "06:10:05,move,H1,deck,,", "06:10:50,move,H1,bin,,",
-        "06:20:00,move,H1,bin,,",
-      ],
-      ["06:00:00,bin,2", "06:30:10,bin,", "06:30:40,bin,3"],
-    )
-    expect rows_of(run_history("H1", "07:00:00"), :path) == ["06:00:00Z H1 bin 3 1h00m 1m 62 62"]
-    at_once = run_history("H1", "06:00:30")
+    write_handling(log_of(handling_header, [
+      "06:00:00,haul,H1,bin,,", "06:10:05,move,H1,deck,,", "06:10:50,move,H1,bin,,",
+      "06:20:00,move,H1,bin,,",
+    ]))
+    write_temperatures(log_of(temperature_header, [
+      "06:00:00,bin,2", "06:30:10,bin,", "06:30:40,bin,3",
+    ]))
+    expect rows_of(run("--history H1", at: "07:00:00"), :path)
+      == ["06:00:00Z H1 bin 3 1h00m 1m 62 62"]
+    at_once = run("--history H1", at: "06:00:30")
     expect rows_of(at_once, :path).is_empty() and rows_of(at_once, :made_from) == ["H1 06:00:00Z"]
   })
 }
 
 test "a block has only what its bin held when it was taken, and may go back in" with scenarios {
   with_demo(() => {
-    write_logs(
-      [
-        "06:00:00,haul,H1,bin,,",
-        "06:30:00,haul,H2,deck,,",
-        "07:00:00,block,K1,freezer,,H1",
-        "07:00:00,add,H1,,,H2",
-        "07:00:00,block,K2,freezer,,H1",
-        "07:10:00,add,H1,,H2,",
-        "07:20:00,add,H1,,K2,",
-      ],
-      ["06:00:00,bin,2", "06:00:00,deck,5", "06:00:00,freezer,-30"],
-    )
-    expect names_in(run_history("K1", "07:05:00"), :made_from) == ["H1"]
-    expect names_in(run_history("K2", "07:05:00"), :made_from) == ["H1", "H2"]
-    expect names_in(run_history("H2", "07:05:00"), :went_into) == ["H1", "K2"]
-    expect rows_of(run_history("H1", "07:05:00"), :path) == ["06:00:00Z H1 bin 2 1h05m 0m 65 65"]
+    write_handling(log_of(handling_header, [
+      "06:00:00,haul,H1,bin,,",
+      "06:30:00,haul,H2,deck,,",
+      "07:00:00,block,K1,freezer,,H1",
+      "07:00:00,add,H1,,,H2",
+      "07:00:00,block,K2,freezer,,H1",
+      "07:10:00,add,H1,,H2,",
+      "07:20:00,add,H1,,K2,",
+    ]))
+    write_temperatures(log_of(temperature_header, [
+      "06:00:00,bin,2", "06:00:00,deck,5", "06:00:00,freezer,-30",
+    ]))
+    expect names_in(run("--history K1", at: "07:05:00"), :made_from) == ["H1"]
+    expect names_in(run("--history K2", at: "07:05:00"), :made_from) == ["H1", "H2"]
+    expect names_in(run("--history H2", at: "07:05:00"), :went_into) == ["H1", "K2"]
+    expect rows_of(run("--history H1", at: "07:05:00"), :path)
+      == ["06:00:00Z H1 bin 2 1h05m 0m 65 65"]
 
-    bin = run_history("H1", "07:30:00")
+    bin = run("--history H1", at: "07:30:00")
     expect rows_of(bin, :path)
       == ["06:30:00Z H2 deck 5 40m 0m 80 80", "07:10:00Z H1 bin 2 20m 0m 20 100"]
     expect rows_of(bin, :made_from) == ["H1 06:00:00Z", "H2 06:30:00Z"]
     expect names_in(bin, :went_into) == ["K1"]
-    expect names_in(run_history("H1", "07:30:00", "--all"), :went_into) == ["K1", "K2"]
+    expect names_in(run("--history H1 --all", at: "07:30:00"), :went_into) == ["K1", "K2"]
   })
-}
-
-// The demo's handling log with a found_grade column, and one more row, which is on line 11 unless
-// it's put first.
-fn graded_log(time: Str, cells: Str, is_first: Bool = false) -> Text {
-  var lines: List<Text> = demo_handling.lines().map(line => "{line},\n")
-  lines[0] = "time,action,lot,room,all_of,part_of,found_grade\n"
-  lines.insert(if is_first { 1 } else { lines.size }, "2027-01-05T{time}Z,{cells}\n")
-  lines.join("")
-}
-
-fn write_graded(time: Str, cells: Str, is_first: Bool = false) {
-  write_file("handling.csv", graded_log(time, cells, is_first))
-}
-
-// The lot's row of the report.
-fn row_of(lot: Str, at: Str = "11:30:00") -> Text {
-  printed = without_padding(run_command("{files} --at 2027-01-05T{at}Z").stdout)
-  printed.lines().first_where(line => line.starts_with("{lot} ")) else panic("it isn't listed")
 }
 
 test "a haul that's found to be bruised takes that grade" with scenarios {
@@ -582,20 +505,21 @@ test "a haul that's found to be bruised takes that grade" with scenarios {
 
     """
   with_demo(() => {
-    before = without_padding(run_demo().stdout)
-    write_graded("11:10:00", "inspect,H3,,,,Standard")
-    expect run_history("H3", "11:30:00") == CommandResult { stdout: expected }
-    expect without_padding(run_demo().stdout)
+    before = without_padding(run().stdout)
+    write_handling(log_of(graded_demo, ["11:10:00,inspect,H3,,,,Standard"]))
+    expect run("--history H3") == CommandResult { stdout: expected }
+    expect without_padding(run().stdout)
       == before.replace("Superior 90 240 51m", "Standard 300.0001 480 1h00m")
-    expect row_of("H3", at: "11:09:59") == "H3 haul deck missing Superior 27 240 1h12m H3 9m 9m"
+    expect row_of(run(at: "11:09:59"), "H3")
+      == "H3 haul deck missing Superior 27 240 1h12m H3 9m 9m"
   })
 }
 
 test "an inspection may cost two grades as the fish is hauled" with scenarios {
   with_demo(() => {
-    write_graded("11:00:00", "inspect,H3,,,,Production")
-    expect row_of("H3") == "H3 haul deck missing Production 570.0001 900 1h50m H3 30m 30m"
-    ran = run_history("H3", "11:30:00")
+    write_handling(log_of(graded_demo, ["11:00:00,inspect,H3,,,,Production"]))
+    expect row_of(run(), "H3") == "H3 haul deck missing Production 570.0001 900 1h50m H3 30m 30m"
+    ran = run("--history H3")
     expect rows_of(ran, :path) == [
       "11:00:00Z H3 deck inspected 0m 0m 480.0001 480.0001",
       "11:00:00Z H3 deck missing 30m 30m 90 570.0001",
@@ -606,9 +530,9 @@ test "an inspection may cost two grades as the fish is hauled" with scenarios {
 
 test "finding the grade that a lot has changes nothing" with scenarios {
   with_demo(() => {
-    before = (run_demo(), run_history("B1", "11:30:00"))
-    write_graded("11:20:00", "inspect,B1,,,,Standard")
-    expect (run_demo(), run_history("B1", "11:30:00")) == before
+    before = (run(), run("--history B1"))
+    write_handling(log_of(graded_demo, ["11:20:00,inspect,B1,,,,Standard"]))
+    expect (run(), run("--history B1")) == before
   })
 }
 
@@ -617,17 +541,18 @@ test "finding a grade that a lot has lost changes nothing, and the command says 
     + "but a lost grade never comes back\n"
   options = each("--all", "--history B1")
   with_demo(() => {
-    before = run_demo(options)
-    write_graded("11:20:30", "inspect,B1,,,,Superior")
-    expect run_demo(options) == CommandResult { stdout: before.stdout, stderr }
+    before = run(options)
+    write_handling(log_of(graded_demo, ["11:20:30,inspect,B1,,,,Superior"]))
+    expect run(options) == CommandResult { stdout: before.stdout, stderr }
   })
 }
 
 test "an inspection of a lot that's right on its limit costs the least there is" with scenarios {
   with_demo(() => {
-    write_graded("10:00:00", "inspect,H2,,,,Standard")
-    expect row_of("H2") == "H2 haul deck missing Production 510.0001 900 2h10m H2 3h30m 1h30m"
-    ran = run_history("H2", "11:30:00")
+    write_handling(log_of(graded_demo, ["10:00:00,inspect,H2,,,,Standard"]))
+    expect row_of(run(), "H2")
+      == "H2 haul deck missing Production 510.0001 900 2h10m H2 3h30m 1h30m"
+    ran = run("--history H2")
     expect rows_of(ran, :path)[1] == "10:00:00Z H2 deck inspected 0m 0m 0.0001 240.0001"
     expect rows_of(ran, :lost) == ["Superior 10:00:00Z H2 deck", "Standard 11:20:00Z H2 deck"]
   })
@@ -635,9 +560,9 @@ test "an inspection of a lot that's right on its limit costs the least there is"
 
 test "a pallet takes on what its block was found to be" with scenarios {
   with_demo(() => {
-    write_graded("10:00:00", "inspect,K1,,,,Standard")
-    expect row_of("P1") == "P1 pallet hold -24 Standard 240.6301 480 16d14h57m H1 5h30m 0m"
-    ran = run_history("P1", "11:30:00")
+    write_handling(log_of(graded_demo, ["10:00:00,inspect,K1,,,,Standard"]))
+    expect row_of(run(), "P1") == "P1 pallet hold -24 Standard 240.6301 480 16d14h57m H1 5h30m 0m"
+    ran = run("--history P1")
     expect rows_of(ran, :path) == [
       "06:00:00Z H1 deck 5 30m 0m 60 60",
       "06:30:00Z H1 bin 2 30m 0m 30 90",
@@ -651,11 +576,16 @@ test "a pallet takes on what its block was found to be" with scenarios {
 }
 
 test "an inspection reaches a block of the same time only from a row above it" with scenarios {
-  (is_first, block) = each((false, "Superior 90.03 "), (true, "Standard 240.0301 "))
+  inspection = "07:00:00,inspect,H1,,,,Standard"
+  (header, some(demo_rows)) = graded_demo.cut('\n') else panic("the demo has rows")
+  (handling, block) = each(
+    (log_of(graded_demo, [inspection]), "Superior 90.03 "),
+    (log_of(header, [inspection]) + demo_rows, "Standard 240.0301 "),
+  )
   with_demo(() => {
-    write_graded("07:00:00", "inspect,H1,,,,Standard", is_first)
-    expect row_of("H1", at: "07:30:00").starts_with("H1 haul bin 2 Standard 270.0001 ")
-    expect row_of("K1", at: "07:30:00").starts_with("K1 block freezer -34 {block}")
+    write_handling(handling)
+    expect row_of(run(at: "07:30:00"), "H1").starts_with("H1 haul bin 2 Standard 270.0001 ")
+    expect row_of(run(at: "07:30:00"), "K1").starts_with("K1 block freezer -34 {block}")
   })
 }
 
@@ -670,32 +600,35 @@ test "an inspection that can't have been made is refused" with scenarios {
     ("move,H3,bin,,,Standard", "this action takes no found_grade"),
   )
   with_demo(() => {
-    write_graded("11:20:00", cells)
-    expect run_demo() == refusal("handling.csv: line 11: {message}")
+    write_handling(log_of(graded_demo, ["11:20:00,{cells}"]))
+    expect run() == refusal("handling.csv: line 11: {message}")
   })
 }
 
 test "an inspection after the report's time needs a grade, but it isn't looked up" with scenarios {
   with_demo(() => {
-    before = run_demo()
-    write_graded("11:30:01", "inspect,H3,,,,standard")
+    before = run()
+    write_handling(log_of(graded_demo, ["11:30:01,inspect,H3,,,,standard"]))
     stderr = "gradeclock: left out 1 row dated after 2027-01-05T11:30:00Z\n"
-    expect run_demo() == CommandResult { stdout: before.stdout, stderr }
-    write_graded("11:30:01", "inspect,H3,,,,")
-    expect run_demo() == refusal("handling.csv: line 11: this action needs a found_grade")
+    expect run() == CommandResult { stdout: before.stdout, stderr }
+    write_handling(log_of(graded_demo, ["11:30:01,inspect,H3,,,,"]))
+    expect run() == refusal("handling.csv: line 11: this action needs a found_grade")
   })
 }
 
-// H1 is hauled on deck at 09:30, and these are the only readings.
-fn write_deck_haul(temperatures: [Str]) { write_logs(["09:30:00,haul,H1,deck,,"], temperatures) }
+// A handling log in which H1 is hauled on deck at 09:30.
+const deck_haul: Text = log_of(handling_header, ["09:30:00,haul,H1,deck,,"])
 
 const unmeasured_haul = "H1 haul deck missing Standard 360 480 41m H1 2h00m 2h00m"
 
 test "a broken sensor doesn't pass for a freezer" with scenarios {
   with_demo(() => {
-    write_deck_haul(["09:30:00,deck,{each("-127", "-100.0001", "-273.15")}"])
-    expect row_of("H1") == unmeasured_haul
-    ran = run_history("H1", "11:30:00")
+    write_handling(deck_haul)
+    write_temperatures(log_of(temperature_header, [
+      "09:30:00,deck,{each("-127", "-100.0001", "-273.15")}",
+    ]))
+    expect row_of(run(), "H1") == unmeasured_haul
+    ran = run("--history H1")
     expect rows_of(ran, :path) == ["09:30:00Z H1 deck missing 2h00m 2h00m 360 360"]
     expect rows_of(ran, :lost) == ["Superior 10:51:00Z H1 deck"]
   })
@@ -703,56 +636,51 @@ test "a broken sensor doesn't pass for a freezer" with scenarios {
 
 test "-100 degrees is believed, and a reading below absolute zero is refused" with scenarios {
   with_demo(() => {
-    write_deck_haul(["09:30:00,deck,-100"])
-    expect row_of("H1") == "H1 haul deck missing Superior 0.12 240 1h20m H1 2h00m 0m"
-    write_deck_haul(["09:30:00,deck,-273.16"])
-    expect run_demo()
-      == refusal("temperatures.csv: celsius: can't be below absolute zero, on line 2")
+    write_handling(deck_haul)
+    write_temperatures(log_of(temperature_header, ["09:30:00,deck,-100"]))
+    expect row_of(run(), "H1") == "H1 haul deck missing Superior 0.12 240 1h20m H1 2h00m 0m"
+    write_temperatures(log_of(temperature_header, ["09:30:00,deck,-273.16"]))
+    expect run() == refusal("temperatures.csv: celsius: can't be below absolute zero, on line 2")
   })
 }
 
 test "a broken sensor may recover within its minute, or break in it" with scenarios {
   with_demo(() => {
-    write_deck_haul(["09:30:10,deck,-127", "09:30:40,deck,1"])
-    expect row_of("H1") == "H1 haul deck missing Superior 122 240 40m H1 2h00m 1m"
-    write_deck_haul(["09:30:10,deck,1", "09:30:40,deck,-127"])
-    expect row_of("H1") == unmeasured_haul
+    write_handling(deck_haul)
+    write_temperatures(log_of(temperature_header, ["09:30:10,deck,-127", "09:30:40,deck,1"]))
+    expect row_of(run(), "H1") == "H1 haul deck missing Superior 122 240 40m H1 2h00m 1m"
+    write_temperatures(log_of(temperature_header, ["09:30:10,deck,1", "09:30:40,deck,-127"]))
+    expect row_of(run(), "H1") == unmeasured_haul
   })
 }
 
-// The last column has `heading`, and the batch's row ends with `cells`.
-fn write_batch(heading: Str, cells: Str) {
-  handling = """
-    time,action,lot,room,all_of,part_of,{heading}
-    2027-01-05T08:00:00Z,haul,H2,deck,,,
-    2027-01-05T11:00:00Z,haul,H3,deck,,,
-    2027-01-05T11:25:00Z,batch,B1,bin,,{cells}
-
-    """
-  write_file("handling.csv", handling)
-}
+// Two hauls, with a blank cell for one more column.
+const two_hauls: List<Text> = ["08:00:00,haul,H2,deck,,,", "11:00:00,haul,H3,deck,,,"]
 
 test "an ingredient under an empty heading is refused, even in a later row" with scenarios {
   with_demo(() => {
-    write_batch(heading: each("", " "), cells: "H3,H2")
-    expect run_command("{files} --at 2027-01-05T{each("11:30:00", "11:10:00")}Z")
+    header = "{handling_header},{each("", " ")}"
+    write_handling(log_of(header, two_hauls + ["11:25:00,batch,B1,bin,,H3,H2"]))
+    expect run(at: each("11:30:00", "11:10:00"))
       == refusal("handling.csv: line 4: a cell has text, but its column has no heading")
   })
 }
 
 test "a blank cell needs no heading, and a column of another name is ignored" with scenarios {
   with_demo(() => {
-    write_batch(heading: "", cells: "H3 H2,")
-    expect row_of("B1").starts_with("B1 batch bin 1.5 Production 500 ")
-    write_batch(heading: "part_of2", cells: "H3,H2")
-    expect row_of("B1").starts_with("B1 batch bin 1.5 Superior 80 ")
+    write_handling(log_of("{handling_header},", two_hauls + ["11:25:00,batch,B1,bin,,H3 H2,"]))
+    expect row_of(run(), "B1").starts_with("B1 batch bin 1.5 Production 500 ")
+    write_handling(
+      log_of("{handling_header},part_of2", two_hauls + ["11:25:00,batch,B1,bin,,H3,H2"])
+    )
+    expect row_of(run(), "B1").starts_with("B1 batch bin 1.5 Superior 80 ")
   })
 }
 
 test "4,5 degrees isn't read as 4 if the header ends with a comma" with scenarios {
   with_demo(() => {
-    write_file("temperatures.csv", day_log("time,room,celsius,", ["09:30:00,deck,4,5"]))
-    expect run_demo()
+    write_temperatures(log_of("{temperature_header},", ["09:30:00,deck,4,5"]))
+    expect run()
       == refusal("temperatures.csv: line 2: a cell has text, but its column has no heading")
   })
 }
@@ -760,53 +688,36 @@ test "4,5 degrees isn't read as 4 if the header ends with a comma" with scenario
 const open_quote = "a quote isn't closed on its own line"
 
 test "ditto marks don't hide an inspection that's mistyped, even a later one" with scenarios {
-  last_row = each(
-    `2027-01-05T11:02Z,inspect,H2,,,,Production,"`,
-    `2027-01-05T11:02:00Z;inspect;H2;;;;Production;"`,
-  )
-  handling = """
-    time,action,lot,room,all_of,part_of,found_grade,note
-    2027-01-05T10:50:00Z,haul,H1,deck,,,,cod
-    2027-01-05T11:00:00Z,haul,H2,deck,,,,"
-    {last_row}
-
-    """
+  last_row = each(`11:02,inspect,H2,,,,Production,"`, `11:02:00;inspect;H2;;;;Production;"`)
+  handling = log_of("{handling_header},found_grade,note", [
+    "10:50:00,haul,H1,deck,,,,cod",
+    `11:00:00,haul,H2,deck,,,,"`,
+    last_row,
+  ])
   with_demo(() => {
-    write_file("handling.csv", handling)
-    expect run_command("{files} --at 2027-01-05T{each("11:30:00", "10:55:00")}Z")
-      == refusal("handling.csv: line 3: {open_quote}")
+    write_handling(handling)
+    expect run(at: each("11:30:00", "10:55:00")) == refusal("handling.csv: line 3: {open_quote}")
   })
 }
 
 test "ditto marks don't hide a reading that's mistyped" with scenarios {
-  temperatures = """
-    time,room,celsius,note
-    2027-01-05T09:00:00Z,deck,1,"
-    2027-01-05T09:30Z,deck,15,"
-
-    """
+  temperatures = log_of("{temperature_header},note", [`09:00:00,deck,1,"`, `09:30,deck,15,"`])
   with_demo(() => {
-    write_file("temperatures.csv", temperatures)
-    expect run_demo() == refusal("temperatures.csv: line 2: {open_quote}")
+    write_temperatures(temperatures)
+    expect run() == refusal("temperatures.csv: line 2: {open_quote}")
   })
-}
-
-// H2 is hauled with this note, and then moved with a quoted ditto mark.
-fn write_noted(note: Str, line_end: Str) {
-  handling = day_log("time,action,lot,room,all_of,part_of,note", [
-    "11:00:00,haul,H2,deck,,,{note}",
-    `11:02:00,move,H2,bin,,,""""`,
-  ])
-  write_file("handling.csv", handling.replace("\n", line_end))
 }
 
 test "a note may be quoted, but only within one line" with scenarios {
   line_end = each("\n", "\r\n")
+  (header, ditto_move) = ("{handling_header},note", `11:02:00,move,H2,bin,,,""""`)
+  one_line = log_of(header, [`11:00:00,haul,H2,deck,,,"cod, 5"" mesh"`, ditto_move])
+  two_lines = log_of(header, ["11:00:00,haul,H2,deck,,,\"cod\nsaithe\"", ditto_move])
   with_demo(() => {
-    write_noted(`"cod, 5"" mesh"`, line_end)
-    expect row_of("H2").starts_with("H2 haul bin 1.5 Superior 34 ")
-    write_noted("\"cod\nsaithe\"", line_end)
-    expect run_demo() == refusal("handling.csv: line 2: {open_quote}")
+    write_handling(one_line.replace("\n", line_end))
+    expect row_of(run(), "H2").starts_with("H2 haul bin 1.5 Superior 34 ")
+    write_handling(two_lines.replace("\n", line_end))
+    expect run() == refusal("handling.csv: line 2: {open_quote}")
   })
 }
 
@@ -817,22 +728,22 @@ fn cut_warning(file: Str, line: Int) -> Text {
 test "a log with no last line ending gets a warning, and its row still applies" with scenarios {
   line_end = each("\n", "\r\n")
   options = each("", "--history H1")
-  handling = "time,action,lot,room,all_of,part_of{line_end}2027-01-05T09:30:00Z,haul,H1,deck,,"
-  temperatures = "time,room,celsius{line_end}2027-01-05T09:30:00Z,deck,1"
+  handling = "{handling_header}{line_end}2027-01-05T09:30:00Z,haul,H1,deck,,"
+  temperatures = "{temperature_header}{line_end}2027-01-05T09:30:00Z,deck,1"
   with_demo(() => {
-    write_file("policy.json", demo_policy.trim())
-    write_file("handling.csv", handling + line_end)
-    write_file("temperatures.csv", temperatures + line_end)
-    whole = run_demo(options)
+    write_policy(demo_policy.trim())
+    write_handling(handling + line_end)
+    write_temperatures(temperatures + line_end)
+    whole = run(options)
     expect whole.exit_code == 0 and whole.stderr == ""
 
-    write_file("temperatures.csv", temperatures)
+    write_temperatures(temperatures)
     warning = cut_warning("temperatures.csv", 2)
-    expect run_demo(options) == CommandResult { ..whole, stderr: warning }
-    expect row_of("H1").starts_with("H1 haul deck missing Superior 120 ")
+    expect run(options) == CommandResult { ..whole, stderr: warning }
+    expect row_of(run(), "H1").starts_with("H1 haul deck missing Superior 120 ")
 
-    write_file("handling.csv", handling)
-    expect run_demo(options)
+    write_handling(handling)
+    expect run(options)
       == CommandResult { ..whole, stderr: cut_warning("handling.csv", 2) + warning }
   })
 }
@@ -846,7 +757,7 @@ test "a log that's cut within any line gets one warning, even if it's refused" w
     var line = 1
     for size in 0..=text.size {
       write_file(file, text.bytes[..size])
-      said = run_demo().stderr
+      said = run().stderr
       if size > 0 and text[size - 1] == '\n' {
         expect not said.contains("cut short")
         line += 1
@@ -859,10 +770,10 @@ test "a log that's cut within any line gets one warning, even if it's refused" w
 
 test "a haul that's found to be spoiled loses every grade" with scenarios {
   with_demo(() => {
-    write_graded("11:10:00", "inspect,H3,,,,below grade")
+    write_handling(log_of(graded_demo, ["11:10:00,inspect,H3,,,,below grade"]))
     last_waiting = "H3 haul deck missing below grade 960.0001 - - H3 30m 30m\n\nIn the freezers"
-    expect without_padding(run_demo().stdout).contains(last_waiting)
-    ran = run_history("H3", "11:30:00")
+    expect without_padding(run().stdout).contains(last_waiting)
+    ran = run("--history H3")
     expect rows_of(ran, :path) == [
       "11:00:00Z H3 deck missing 10m 10m 30 30",
       "11:10:00Z H3 deck inspected 0m 0m 870.0001 900.0001",
@@ -877,28 +788,28 @@ test "spoiled fish stays as it is, whatever is found next" with scenarios {
   note = "gradeclock: H3 was found to be Production at 2027-01-05T11:20:00Z, "
     + "but a lost grade never comes back\n"
   (grade, stderr) = each(("below grade", ""), ("Production", note[..]))
-  spoiled = graded_log("11:10:00", "inspect,H3,,,,below grade")
+  spoiled = log_of(graded_demo, ["11:10:00,inspect,H3,,,,below grade"])
   options = each("--all", "--history H3")
   with_demo(() => {
-    write_file("handling.csv", spoiled)
-    before = run_demo(options)
-    write_file("handling.csv", "{spoiled}2027-01-05T11:20:00Z,inspect,H3,,,,{grade}\n")
-    expect run_demo(options) == CommandResult { stdout: before.stdout, stderr }
+    write_handling(spoiled)
+    before = run(options)
+    write_handling(log_of(spoiled, ["11:20:00,inspect,H3,,,,{grade}"]))
+    expect run(options) == CommandResult { stdout: before.stdout, stderr }
   })
 }
 
 test "a spoiled block spoils its pallet, but not the batch that it came from" with scenarios {
   with_demo(() => {
-    write_graded("11:10:00", "inspect,K2,,,,below grade")
-    expect row_of("P1") == "P1 pallet hold -24 below grade 900.1551 - - H1 5h30m 0m"
-    expect row_of("B1") == "B1 batch bin 1.5 Standard 360 480 2h01m H1 5h30m 0m"
+    write_handling(log_of(graded_demo, ["11:10:00,inspect,K2,,,,below grade"]))
+    expect row_of(run(), "P1") == "P1 pallet hold -24 below grade 900.1551 - - H1 5h30m 0m"
+    expect row_of(run(), "B1") == "B1 batch bin 1.5 Standard 360 480 2h01m H1 5h30m 0m"
   })
 }
 
 test "a policy's own grade called below grade is the one that's found" with scenarios {
   with_demo(() => {
-    write_file("policy.json", demo_policy.replace("Standard", "below grade"))
-    write_graded("11:10:00", "inspect,H3,,,,below grade")
-    expect row_of("H3") == "H3 haul deck missing below grade 300.0001 480 1h00m H3 30m 30m"
+    write_policy(demo_policy.replace("Standard", "below grade"))
+    write_handling(log_of(graded_demo, ["11:10:00,inspect,H3,,,,below grade"]))
+    expect row_of(run(), "H3") == "H3 haul deck missing below grade 300.0001 480 1h00m H3 30m 30m"
   })
 }
