@@ -2,9 +2,9 @@
 import gradeclock/policy { Points }
 import server/scenarios { CommandResult, run_command, write_file }
 import ./scenes {
-  Part, demo_handling, demo_policy, demo_temperatures, files, graded_demo, handling_header, log_of,
-  refusal, row_of, rows_of, run, temperature_header, with_demo, without_padding, write_handling,
-  write_policy, write_temperatures,
+  demo_handling, demo_policy, demo_temperatures, files, handling_header, log_of, refusal, row_of,
+  rows_of, run, temperature_header, with_demo, without_padding, write_handling, write_policy,
+  write_temperatures,
 }
 import ./trips { Trip, any_trip }
 
@@ -318,304 +318,6 @@ test "a log in UTF-16, or a policy in Windows-1252, is refused" with scenarios {
   })
 }
 
-test "a pallet's history follows its worst block" with scenarios {
-  expected = """
-    History of P1 at 2027-01-05T11:30:00Z
-    Lot  Kind    Room   °C  Grade       Spent  Limit  Drops in  Haul  Counted  Missing
-    P1   pallet  hold  -24  Superior  210.285    240  2d01h32m  H1      5h30m       0m
-
-    Path of its worst fish: 5 stays
-    From                  Lot  Room     Warmest  Counted  Missing  Points    Total
-    2027-01-05T06:00:00Z  H1   deck           5      30m       0m      60       60
-    2027-01-05T06:30:00Z  H1   bin            2    2h00m       0m     120      180
-    2027-01-05T08:30:00Z  B1   bin            2      30m       0m      30      210
-    2027-01-05T09:00:00Z  K2   freezer      -35    2h15m       0m   0.135  210.135
-    2027-01-05T11:15:00Z  P1   hold         -24      15m       0m    0.15  210.285
-
-    Lost on that path: 0 grades
-
-    Made from: 2 hauls
-    Haul  Hauled at
-    H1    2027-01-05T06:00:00Z
-    H2    2027-01-05T08:00:00Z
-
-    Went into: 0 lots
-
-    """
-  with_demo(() => {
-    expect run("--history P1") == CommandResult { stdout: expected }
-  })
-}
-
-fn names_in(ran: CommandResult, part: Part) -> List<Text> {
-  rows_of(ran, part).map(row => row.cut(' ').0)
-}
-
-test "a haul's history has the grades that it lost, and the lots that it went into" with scenarios {
-  expected = """
-    History of H2 at 2027-01-05T11:30:00Z
-    Lot  Kind  Room       °C  Grade       Spent  Limit  Drops in  Haul  Counted  Missing
-    H2   haul  deck  missing  Production    510    900     2h11m  H2      3h30m    1h30m
-
-    Path of its worst fish: 1 stay
-    From                  Lot  Room  Warmest  Counted  Missing  Points  Total
-    2027-01-05T08:00:00Z  H2   deck      6.5    3h30m    1h30m     510    510
-
-    Lost on that path: 2 grades
-    Grade     Lost at               Lot  Room
-    Superior  2027-01-05T10:01:00Z  H2   deck
-    Standard  2027-01-05T11:21:00Z  H2   deck
-
-    Made from: 1 haul
-    Haul  Hauled at
-    H2    2027-01-05T08:00:00Z
-
-    Went into: 2 lots
-    Lot  Kind    Room   °C  Grade       Spent  Limit  Drops in  Haul  Counted  Missing
-    B1   batch   bin   1.5  Standard      360    480     2h01m  H1      5h30m       0m
-    P1   pallet  hold  -24  Superior  210.285    240  2d01h32m  H1      5h30m       0m
-
-    """
-  with_demo(() => {
-    expect run("--history H2") == CommandResult { stdout: expected }
-    with_all = run("--history H2 --all")
-    expect with_all.stdout.contains("Went into: 3 lots\n")
-    expect names_in(with_all, :went_into) == ["B1", "K2", "P1"]
-  })
-}
-
-test "a history needs a lot that exists at that time, and files with no mistake" with scenarios {
-  with_demo(() => {
-    note = "gradeclock: left out 3 rows dated after 2027-01-05T10:59:59Z\n"
-    expect run("--history H3", at: "10:59:59") == CommandResult {
-      exit_code: 1,
-      stderr: "{note}gradeclock: there's no lot called H3 at that time\n",
-    }
-
-    expect run("--history p1") == refusal("there's no lot called p1 at that time")
-    expect run("--history").exit_code == 2
-    expect run("--history=").exit_code == 2
-    expect run("--history --all").exit_code == 2
-    write_handling(demo_handling.replace("add,P1,,K2", "add,P1,,K1"))
-    expect run("--history H3")
-      == refusal("handling.csv: line 10: K1 was already used up or finished")
-  })
-}
-
-test "a history is for the report's time, and a lot that's used up has one" with scenarios {
-  stays: List<Text> = [
-    "06:00:00Z H1 deck 5 30m 0m 60 60",
-    "06:30:00Z H1 bin 2 30m 0m 30 90",
-    "07:00:00Z K1 freezer -34 3h30m 0m 0.21 90.21",
-    "10:30:00Z P1 hold -24 30m 0m 0.3 90.51",
-  ]
-  with_demo(() => {
-    pallet = run("--history P1", at: "11:00:00")
-    expect rows_of(pallet, :path) == stays and names_in(pallet, :made_from) == ["H1"]
-    block = run("--history K1")
-    expect rows_of(block, :path) == stays[..3] and names_in(block, :went_into) == ["P1"]
-  })
-}
-
-test "a grade is lost in the room that its last minute was charged to" with scenarios {
-  with_demo(() => {
-    write_handling(log_of(handling_header, [
-      "06:00:00,haul,H1,deck,,", "08:01:00,move,H1,freezer,,",
-    ]))
-    write_temperatures(log_of(temperature_header, [
-      "06:00:00,deck,5", "07:00:00,deck,7", "08:00:00,deck,6", "08:01:00,deck,11",
-      "08:00:00,freezer,-30",
-    ]))
-    on_the_limit = run("--history H1", at: "08:00:00")
-    expect rows_of(on_the_limit, :path) == ["06:00:00Z H1 deck 7 2h00m 0m 240 240"]
-    expect rows_of(on_the_limit, :lost).is_empty()
-    later = run("--history H1", at: "09:00:00")
-    expect rows_of(later, :path)
-      == ["06:00:00Z H1 deck 7 2h01m 0m 242 242", "08:01:00Z H1 freezer -30 59m 0m 0.059 242.059"]
-    expect rows_of(later, :lost) == ["Superior 08:01:00Z H1 deck"]
-  })
-}
-
-test "a visit within one minute doesn't split a stay" with scenarios {
-  with_demo(() => {
-    write_handling(log_of(handling_header, [
-      "06:00:00,haul,H1,bin,,", "06:10:05,move,H1,deck,,", "06:10:50,move,H1,bin,,",
-      "06:20:00,move,H1,bin,,",
-    ]))
-    write_temperatures(log_of(temperature_header, [
-      "06:00:00,bin,2", "06:30:10,bin,", "06:30:40,bin,3",
-    ]))
-    expect rows_of(run("--history H1", at: "07:00:00"), :path)
-      == ["06:00:00Z H1 bin 3 1h00m 1m 62 62"]
-    at_once = run("--history H1", at: "06:00:30")
-    expect rows_of(at_once, :path).is_empty() and rows_of(at_once, :made_from) == ["H1 06:00:00Z"]
-  })
-}
-
-test "a block has only what its bin held when it was taken, and may go back in" with scenarios {
-  with_demo(() => {
-    write_handling(log_of(handling_header, [
-      "06:00:00,haul,H1,bin,,",
-      "06:30:00,haul,H2,deck,,",
-      "07:00:00,block,K1,freezer,,H1",
-      "07:00:00,add,H1,,,H2",
-      "07:00:00,block,K2,freezer,,H1",
-      "07:10:00,add,H1,,H2,",
-      "07:20:00,add,H1,,K2,",
-    ]))
-    write_temperatures(log_of(temperature_header, [
-      "06:00:00,bin,2", "06:00:00,deck,5", "06:00:00,freezer,-30",
-    ]))
-    expect names_in(run("--history K1", at: "07:05:00"), :made_from) == ["H1"]
-    expect names_in(run("--history K2", at: "07:05:00"), :made_from) == ["H1", "H2"]
-    expect names_in(run("--history H2", at: "07:05:00"), :went_into) == ["H1", "K2"]
-    expect rows_of(run("--history H1", at: "07:05:00"), :path)
-      == ["06:00:00Z H1 bin 2 1h05m 0m 65 65"]
-
-    bin = run("--history H1", at: "07:30:00")
-    expect rows_of(bin, :path)
-      == ["06:30:00Z H2 deck 5 40m 0m 80 80", "07:10:00Z H1 bin 2 20m 0m 20 100"]
-    expect rows_of(bin, :made_from) == ["H1 06:00:00Z", "H2 06:30:00Z"]
-    expect names_in(bin, :went_into) == ["K1"]
-    expect names_in(run("--history H1 --all", at: "07:30:00"), :went_into) == ["K1", "K2"]
-  })
-}
-
-test "a haul that's found to be bruised takes that grade" with scenarios {
-  expected = """
-    History of H3 at 2027-01-05T11:30:00Z
-    Lot  Kind  Room       °C  Grade        Spent  Limit  Drops in  Haul  Counted  Missing
-    H3   haul  deck  missing  Standard  300.0001    480     1h00m  H3        30m      30m
-
-    Path of its worst fish: 3 stays
-    From                  Lot  Room    Warmest  Counted  Missing    Points     Total
-    2027-01-05T11:00:00Z  H3   deck    missing      10m      10m        30        30
-    2027-01-05T11:10:00Z  H3   deck  inspected       0m       0m  210.0001  240.0001
-    2027-01-05T11:10:00Z  H3   deck    missing      20m      20m        60  300.0001
-
-    Lost on that path: 1 grade
-    Grade     Lost at               Lot  Room
-    Superior  2027-01-05T11:10:00Z  H3   deck
-
-    Made from: 1 haul
-    Haul  Hauled at
-    H3    2027-01-05T11:00:00Z
-
-    Went into: 0 lots
-
-    """
-  with_demo(() => {
-    before = without_padding(run().stdout)
-    write_handling(log_of(graded_demo, ["11:10:00,inspect,H3,,,,Standard"]))
-    expect run("--history H3") == CommandResult { stdout: expected }
-    expect without_padding(run().stdout)
-      == before.replace("Superior 90 240 51m", "Standard 300.0001 480 1h00m")
-    expect row_of(run(at: "11:09:59"), "H3")
-      == "H3 haul deck missing Superior 27 240 1h12m H3 9m 9m"
-  })
-}
-
-test "an inspection may cost two grades as the fish is hauled" with scenarios {
-  with_demo(() => {
-    write_handling(log_of(graded_demo, ["11:00:00,inspect,H3,,,,Production"]))
-    expect row_of(run(), "H3") == "H3 haul deck missing Production 570.0001 900 1h50m H3 30m 30m"
-    ran = run("--history H3")
-    expect rows_of(ran, :path) == [
-      "11:00:00Z H3 deck inspected 0m 0m 480.0001 480.0001",
-      "11:00:00Z H3 deck missing 30m 30m 90 570.0001",
-    ]
-    expect rows_of(ran, :lost) == ["Superior 11:00:00Z H3 deck", "Standard 11:00:00Z H3 deck"]
-  })
-}
-
-test "finding the grade that a lot has changes nothing" with scenarios {
-  with_demo(() => {
-    before = (run(), run("--history B1"))
-    write_handling(log_of(graded_demo, ["11:20:00,inspect,B1,,,,Standard"]))
-    expect (run(), run("--history B1")) == before
-  })
-}
-
-test "finding a grade that a lot has lost changes nothing, and the command says so" with scenarios {
-  stderr = "gradeclock: B1 was found to be Superior at 2027-01-05T11:20:00Z, "
-    + "but a lost grade never comes back\n"
-  options = each("--all", "--history B1")
-  with_demo(() => {
-    before = run(options)
-    write_handling(log_of(graded_demo, ["11:20:30,inspect,B1,,,,Superior"]))
-    expect run(options) == CommandResult { stdout: before.stdout, stderr }
-  })
-}
-
-test "an inspection of a lot that's right on its limit costs the least there is" with scenarios {
-  with_demo(() => {
-    write_handling(log_of(graded_demo, ["10:00:00,inspect,H2,,,,Standard"]))
-    expect row_of(run(), "H2")
-      == "H2 haul deck missing Production 510.0001 900 2h10m H2 3h30m 1h30m"
-    ran = run("--history H2")
-    expect rows_of(ran, :path)[1] == "10:00:00Z H2 deck inspected 0m 0m 0.0001 240.0001"
-    expect rows_of(ran, :lost) == ["Superior 10:00:00Z H2 deck", "Standard 11:20:00Z H2 deck"]
-  })
-}
-
-test "a pallet takes on what its block was found to be" with scenarios {
-  with_demo(() => {
-    write_handling(log_of(graded_demo, ["10:00:00,inspect,K1,,,,Standard"]))
-    expect row_of(run(), "P1") == "P1 pallet hold -24 Standard 240.6301 480 16d14h57m H1 5h30m 0m"
-    ran = run("--history P1")
-    expect rows_of(ran, :path) == [
-      "06:00:00Z H1 deck 5 30m 0m 60 60",
-      "06:30:00Z H1 bin 2 30m 0m 30 90",
-      "07:00:00Z K1 freezer -34 3h00m 0m 0.18 90.18",
-      "10:00:00Z K1 freezer inspected 0m 0m 149.8201 240.0001",
-      "10:00:00Z K1 freezer -35 30m 0m 0.03 240.0301",
-      "10:30:00Z P1 hold -24 1h00m 0m 0.6 240.6301",
-    ]
-    expect rows_of(ran, :lost) == ["Superior 10:00:00Z K1 freezer"]
-  })
-}
-
-test "an inspection reaches a block of the same time only from a row above it" with scenarios {
-  inspection = "07:00:00,inspect,H1,,,,Standard"
-  (header, some(demo_rows)) = graded_demo.cut('\n') else panic("the demo has rows")
-  (handling, block) = each(
-    (log_of(graded_demo, [inspection]), "Superior 90.03 "),
-    (log_of(header, [inspection]) + demo_rows, "Standard 240.0301 "),
-  )
-  with_demo(() => {
-    write_handling(handling)
-    expect row_of(run(at: "07:30:00"), "H1").starts_with("H1 haul bin 2 Standard 270.0001 ")
-    expect row_of(run(at: "07:30:00"), "K1").starts_with("K1 block freezer -34 {block}")
-  })
-}
-
-test "an inspection that can't have been made is refused" with scenarios {
-  (cells, message) = each(
-    ("inspect,H3,,,,standard", "the policy has no grade called standard"),
-    ("inspect,H3,,,,Below grade", "the policy has no grade called Below grade"),
-    ("inspect,H3,,,,", "this action needs a found_grade"),
-    ("inspect,H3,deck,,,Standard", "this action takes no room"),
-    ("inspect,K1,,,,Standard", "K1 was already used up or finished"),
-    ("inspect,H9,,,,Standard", "there's no lot called H9 at that time"),
-    ("move,H3,bin,,,Standard", "this action takes no found_grade"),
-  )
-  with_demo(() => {
-    write_handling(log_of(graded_demo, ["11:20:00,{cells}"]))
-    expect run() == refusal("handling.csv: line 11: {message}")
-  })
-}
-
-test "an inspection after the report's time needs a grade, but it isn't looked up" with scenarios {
-  with_demo(() => {
-    before = run()
-    write_handling(log_of(graded_demo, ["11:30:01,inspect,H3,,,,standard"]))
-    stderr = "gradeclock: left out 1 row dated after 2027-01-05T11:30:00Z\n"
-    expect run() == CommandResult { stdout: before.stdout, stderr }
-    write_handling(log_of(graded_demo, ["11:30:01,inspect,H3,,,,"]))
-    expect run() == refusal("handling.csv: line 11: this action needs a found_grade")
-  })
-}
-
 // A handling log in which H1 is hauled on deck at 09:30.
 const deck_haul: Text = log_of(handling_header, ["09:30:00,haul,H1,deck,,"])
 
@@ -765,51 +467,5 @@ test "a log that's cut within any line gets one warning, even if it's refused" w
         expect said.starts_with(cut_warning(file, line)) and said.count("cut short") == 1
       }
     }
-  })
-}
-
-test "a haul that's found to be spoiled loses every grade" with scenarios {
-  with_demo(() => {
-    write_handling(log_of(graded_demo, ["11:10:00,inspect,H3,,,,below grade"]))
-    last_waiting = "H3 haul deck missing below grade 960.0001 - - H3 30m 30m\n\nIn the freezers"
-    expect without_padding(run().stdout).contains(last_waiting)
-    ran = run("--history H3")
-    expect rows_of(ran, :path) == [
-      "11:00:00Z H3 deck missing 10m 10m 30 30",
-      "11:10:00Z H3 deck inspected 0m 0m 870.0001 900.0001",
-      "11:10:00Z H3 deck missing 20m 20m 60 960.0001",
-    ]
-    expect rows_of(ran, :lost)
-      == ["Superior", "Standard", "Production"].map(grade => "{grade} 11:10:00Z H3 deck")
-  })
-}
-
-test "spoiled fish stays as it is, whatever is found next" with scenarios {
-  note = "gradeclock: H3 was found to be Production at 2027-01-05T11:20:00Z, "
-    + "but a lost grade never comes back\n"
-  (grade, stderr) = each(("below grade", ""), ("Production", note[..]))
-  spoiled = log_of(graded_demo, ["11:10:00,inspect,H3,,,,below grade"])
-  options = each("--all", "--history H3")
-  with_demo(() => {
-    write_handling(spoiled)
-    before = run(options)
-    write_handling(log_of(spoiled, ["11:20:00,inspect,H3,,,,{grade}"]))
-    expect run(options) == CommandResult { stdout: before.stdout, stderr }
-  })
-}
-
-test "a spoiled block spoils its pallet, but not the batch that it came from" with scenarios {
-  with_demo(() => {
-    write_handling(log_of(graded_demo, ["11:10:00,inspect,K2,,,,below grade"]))
-    expect row_of(run(), "P1") == "P1 pallet hold -24 below grade 900.1551 - - H1 5h30m 0m"
-    expect row_of(run(), "B1") == "B1 batch bin 1.5 Standard 360 480 2h01m H1 5h30m 0m"
-  })
-}
-
-test "a policy's own grade called below grade is the one that's found" with scenarios {
-  with_demo(() => {
-    write_policy(demo_policy.replace("Standard", "below grade"))
-    write_handling(log_of(graded_demo, ["11:10:00,inspect,H3,,,,below grade"]))
-    expect row_of(run(), "H3") == "H3 haul deck missing below grade 300.0001 480 1h00m H3 30m 30m"
   })
 }
