@@ -1,12 +1,38 @@
-const handling_header = "time,action,lot,room,all_of,part_of\n"
 const noon = "2027-01-05T12:00:00+01:00"
 
-fn event_in(cells: Str) -> Event { read_handling("{handling_header}{noon},{cells}\n")[0].event }
-
-fn refusal_of(cells: Str) -> Text {
-  _ = event_in(cells) catch e { return "{e}" }
-  "accepted"
+// `cells` is a good row, without its time.
+table LogKind  | header: Str                           | cells: Str {
+  handling     | "time,action,lot,room,all_of,part_of" | "haul,H1,deck,,"
+  temperatures | "time,room,celsius"                   | "deck,−5"
 }
+
+// A log's entries, or the words that refuse it.
+type Outcome = read(List<Entry>) | refused(Text)
+
+fn LogKind.outcome(self, text: Str) -> Outcome {
+  entries = match self {
+    :handling => read_handling(text)
+    :temperatures => read_temperatures(text)
+  } catch e {
+    return :refused("{e}")
+  }
+
+  :read(entries)
+}
+
+// Reads a handling log of one row, which has these cells after its time.
+fn event_in(cells: Str, header: Str = LogKind.handling.header) -> Event {
+  read_handling("{header}\n{noon},{cells}\n")[0].event
+}
+
+// A log as a spreadsheet saves it, with quotes wherever a cell needs them.
+fn written(lines: [List<Text>], separator: csv.Separator) -> Text {
+  var text = ""
+  for cells in lines { csv.add_exact_row(edit text, cells, separator) }
+  text
+}
+
+// Actions and their cells
 
 test "each action is read" {
   whole = Ingredient { lot: "H1", is_used_up: true }
@@ -25,18 +51,15 @@ test "a row that doesn't fit its action is refused" {
   expect event_in("haul,H1,,,") fails BadRow { line: 2, problem: :needs_room }
   expect event_in("add,P1,hold,K1,") fails BadRow { line: 2, problem: :takes_no_room }
   expect event_in("move,P1,hold,,K1") fails BadRow { line: 2, problem: :takes_no_ingredients }
-  expect refusal_of("haul,H 1,deck,,").contains("must be one word")
-  expect refusal_of("haul,,deck,,").contains("must be one word")
-  expect refusal_of("fry,H1,deck,,").contains("action")
-}
-
-fn graded_event_in(cells: Str) -> Event {
-  read_handling("time,action,lot,room,all_of,part_of,found_grade\n{noon},{cells}\n")[0].event
+  expect event_in("haul,H 1,deck,,") fails csv.RecordError(e) and "{e}".contains("must be one word")
+  expect event_in("haul,,deck,,") fails csv.RecordError(e) and "{e}".contains("must be one word")
+  expect event_in("fry,H1,deck,,") fails csv.RecordError(e) and "{e}".contains("action")
 }
 
 test "an inspection has a grade and nothing else, and no other action has one" {
-  expect graded_event_in("inspect,H1,,,, Klasse 2 ") == :inspect("H1", "Klasse 2")
-  expect graded_event_in("haul,H1,deck,,, ") == :haul("H1", "deck")
+  header = "{LogKind.handling.header},found_grade"
+  expect event_in("inspect,H1,,,, Klasse 2 ", header) == :inspect("H1", "Klasse 2")
+  expect event_in("haul,H1,deck,,, ", header) == :haul("H1", "deck")
   expect event_in("inspect,H1,,,") fails BadRow { line: 2, problem: :needs_grade }
   (cells, problem) = each(
     ("inspect,H1,,,, ", Problem.needs_grade),
@@ -48,30 +71,10 @@ test "an inspection has a grade and nothing else, and no other action has one" {
     ("add,K1,,H1,,B", Problem.takes_no_grade),
     ("finish,H1,,,,B", Problem.takes_no_grade),
   )
-  expect graded_event_in(cells) fails BadRow(row) and row == BadRow { line: 2, problem }
+  expect event_in(cells, header) fails BadRow(row) and row == BadRow { line: 2, problem }
 }
 
-test "temperatures are read from a Norwegian spreadsheet" {
-  entries =
-    read_temperatures("\u{feff}time;room;celsius\r\n{noon};hold;-24,5\r\n;;\r\n{noon};deck;\r\n")
-  expect entries.map(entry => entry.line) == [2, 4]
-  expect entries[0].event == :reading("hold", -24.5)
-  expect entries[1].event == :reading("deck", none)
-  expect entries[0].time == Timestamp.parse("2027-01-05T11:00:00Z")
-}
-
-test "a time with no offset, or an impossible temperature, is refused" {
-  header = "time,room,celsius\n"
-  expect read_temperatures("{header}2027-10-31T02:30:00,hold,-20") fails csv.RecordError {
-    column: "time",
-    ..,
-  }
-
-  expect read_temperatures("{header}{noon},hold,-999") fails csv.RecordError {
-    column: "celsius",
-    ..,
-  }
-}
+// Headers and spare columns
 
 test "a misspelled column is refused" {
   expect read_temperatures("time,room,celcius\n{noon},hold,-20") fails csv.RecordError {
@@ -81,10 +84,57 @@ test "a misspelled column is refused" {
 }
 
 test "a log may have no rows, but it needs its header" {
-  expect read_handling(handling_header).is_empty()
+  expect read_handling("{LogKind.handling.header}\n").is_empty()
   expect read_temperatures("{noon},hold,-20") fails csv.RecordError { .. }
   expect read_temperatures("room,celsius\n") fails csv.RecordError { column: "time", .. }
 }
+
+table Filling    | text: Str | is_blank: Bool {
+  empty          | ""        | true
+  space          | " "       | true
+  no_break_space | "\u{a0}"  | true
+  name           | "H2"      | false
+  digit          | " 5"      | false
+}
+
+// A column that a log has no use for. It has a heading, and then a cell for each of three rows.
+data Spare { position: u8, fillings: [Filling; 4] }
+
+test "spare columns change nothing, unless text has no heading" (
+  kind: LogKind,
+  spares: List<Spare>,
+) {
+  separator = each(separators)
+  header: List<Text> = kind.header.split(',').map(cell => cell)
+  row: List<Text> = "{noon},{kind.cells}".split(',').map(cell => cell)
+  var lines: List<List<Text>> = [header, row, List.filled(row.size, ""), row]
+  plain = kind.outcome(written(lines, separator))
+  expect plain is :read(entries) and entries.size == 2
+
+  var stray_lines = List<Int>()
+  for count, spare in spares {
+    position = Int(spare.position) % (lines[0].size + 1)
+    for i, filling in spare.fillings {
+      // Only an empty heading may be given twice, so each column's text is longer than the last's.
+      lines[i].insert(position, filling.text.repeat(count + 1))
+      if spare.fillings[0].is_blank and not filling.is_blank { stray_lines.push(i + 1) }
+    }
+
+    // Line 3 has nothing of its own, so a note there makes a row with no time.
+    has_lone_note = spares[..=count].any(each => not each.fillings[2].is_blank)
+    expected: Outcome = match stray_lines.min() {
+      some(line) if line <= 3 or not has_lone_note =>
+        :refused("line {line}: a cell has text, but its column has no heading")
+      _ if has_lone_note =>
+        :refused("time: must be a date and time, such as 2026-01-02T03:04:05Z, on line 3")
+      else => plain
+    }
+
+    expect kind.outcome(written(lines, separator)) == expected
+  }
+}
+
+// Notes and quotes
 
 // A temperature log with a line for each note. The first note is in the header.
 fn log_with_notes(notes: [Str], column: Size, separator: Str, line_end: Str) -> Text {
@@ -148,119 +198,6 @@ test "a note's punctuation never changes how its log is split" {
   expect entries.size == 2 and entries.all(entry => entry.event == :reading("deck", 5))
 }
 
-// A log's entries, or the words that refuse it.
-type Outcome = read(List<Entry>) | refused(Text)
-
-// The room's name and the note have a minus of their own, and the note has quotes.
-fn outcome_of(cell: Str, column: Size, separator: csv.Separator) -> Outcome {
-  var text = ""
-  var header: List<Text> = ["time", "room", "note"]
-  var row: List<Text> = [noon, "−1", "−2 \"is\""]
-  header.insert(column, " celsius ")
-  row.insert(column, cell)
-  for cells in [header, row, row] { csv.add_exact_row(edit text, cells, separator) }
-  :read(read_temperatures(text) catch e { return :refused("{e}") })
-}
-
-table Piece | text: Str {
-  digits    | "26"
-  zero      | "0"
-  point     | "."
-  comma     | ","
-  exponent  | "e"
-  hyphen    | "-"
-  minus     | "−"
-  space     | " "
-  quote     | "\""
-  line_end  | "\n"
-}
-
-test "a leading minus means just what a hyphen does" (pieces: List<Piece>, column: u8, choice: u8) {
-  (position, separator) = (column % 4, separators[choice % 4])
-  for length in 0..=pieces.size {
-    rest = pieces[..length].map(piece => piece.text).join("")
-    for indent in ["", " ", "\t "] {
-      expect outcome_of("{indent}−{rest}", position, separator)
-        == outcome_of("{indent}-{rest}", position, separator)
-    }
-  }
-}
-
-test "a minus anywhere else is left alone" {
-  expect outcome_of("−26", each(0..=3), each(separators)) is :read(entries)
-    and entries.map(entry => entry.event) == [:reading("−1", -26), :reading("−1", -26)]
-  expect outcome_of(each("26−", "1e−1", "−1e−1", "-−26"), 0, ',') is :refused(_)
-  expect event_in("haul,−H1,−deck,,") == :haul("−H1", "−deck")
-}
-
-table LogKind  | header: Str                           | cells: Str {
-  handling     | "time,action,lot,room,all_of,part_of" | "haul,H1,deck,,"
-  temperatures | "time,room,celsius"                   | "deck,−5"
-}
-
-fn LogKind.outcome(self, text: Str) -> Outcome {
-  entries = (if self == :handling {
-    read_handling(text)
-  } else {
-    read_temperatures(text)
-  }) catch e {
-    return :refused("{e}")
-  }
-
-  :read(entries)
-}
-
-fn written(lines: [List<Text>], separator: csv.Separator) -> Text {
-  var text = ""
-  for cells in lines { csv.add_exact_row(edit text, cells, separator) }
-  text
-}
-
-table Filling    | text: Str | is_blank: Bool {
-  empty          | ""        | true
-  space          | " "       | true
-  no_break_space | "\u{a0}"  | true
-  name           | "H2"      | false
-  digit          | " 5"      | false
-}
-
-// A column that a log has no use for. It has a heading, and then a cell for each of three rows.
-data Spare { position: u8, fillings: [Filling; 4] }
-
-test "spare columns change nothing, unless text has no heading" (
-  kind: LogKind,
-  spares: List<Spare>,
-) {
-  separator = each(separators)
-  header: List<Text> = kind.header.split(',').map(cell => cell)
-  row: List<Text> = "{noon},{kind.cells}".split(',').map(cell => cell)
-  var lines: List<List<Text>> = [header, row, List.filled(row.size, ""), row]
-  plain = kind.outcome(written(lines, separator))
-  expect plain is :read(entries) and entries.size == 2
-
-  var stray_lines = List<Int>()
-  for count, spare in spares {
-    position = Int(spare.position) % (lines[0].size + 1)
-    for i, filling in spare.fillings {
-      // Only an empty heading may be given twice, so each column's text is longer than the last's.
-      lines[i].insert(position, filling.text.repeat(count + 1))
-      if spare.fillings[0].is_blank and not filling.is_blank { stray_lines.push(i + 1) }
-    }
-
-    // Line 3 has nothing of its own, so a note there makes a row with no time.
-    has_lone_note = spares[..=count].any(each => not each.fillings[2].is_blank)
-    expected: Outcome = match stray_lines.min() {
-      some(line) if line <= 3 or not has_lone_note =>
-        :refused("line {line}: a cell has text, but its column has no heading")
-      _ if has_lone_note =>
-        :refused("time: must be a date and time, such as 2026-01-02T03:04:05Z, on line 3")
-      else => plain
-    }
-
-    expect kind.outcome(written(lines, separator)) == expected
-  }
-}
-
 table Scrap | text: Str {
   nothing   | ""
   word      | "cod"
@@ -302,4 +239,72 @@ test "each line is read as it would be alone" (kind: LogKind, typed: Typed, late
     text += "{line.text(kind)}{line_end}"
     expect kind.outcome(text) == expected
   }
+}
+
+// Times and temperatures
+
+test "temperatures are read from a Norwegian spreadsheet" {
+  entries =
+    read_temperatures("\u{feff}time;room;celsius\r\n{noon};hold;-24,5\r\n;;\r\n{noon};deck;\r\n")
+  expect entries.map(entry => entry.line) == [2, 4]
+  expect entries[0].event == :reading("hold", -24.5)
+  expect entries[1].event == :reading("deck", none)
+  expect entries[0].time == Timestamp.parse("2027-01-05T11:00:00Z")
+}
+
+test "a time with no offset, or an impossible temperature, is refused" {
+  header = "{LogKind.temperatures.header}\n"
+  expect read_temperatures("{header}2027-10-31T02:30:00,hold,-20") fails csv.RecordError {
+    column: "time",
+    ..,
+  }
+
+  expect read_temperatures("{header}{noon},hold,-999") fails csv.RecordError {
+    column: "celsius",
+    ..,
+  }
+}
+
+// A temperature log with this celsius on two rows. The room's name and the note have a minus of
+// their own, and the note has quotes.
+fn log_with_celsius(cell: Str, column: Size, separator: csv.Separator) -> Text {
+  var header: List<Text> = ["time", "room", "note"]
+  var row: List<Text> = [noon, "−1", "−2 \"is\""]
+  header.insert(column, " celsius ")
+  row.insert(column, cell)
+  written([header, row, row], separator)
+}
+
+table Piece | text: Str {
+  digits    | "26"
+  zero      | "0"
+  point     | "."
+  comma     | ","
+  exponent  | "e"
+  hyphen    | "-"
+  minus     | "−"
+  space     | " "
+  quote     | "\""
+  line_end  | "\n"
+}
+
+test "a leading minus means just what a hyphen does" (pieces: List<Piece>, column: u8, choice: u8) {
+  (position, separator) = (column % 4, separators[choice % 4])
+  for length in 0..=pieces.size {
+    rest = pieces[..length].map(piece => piece.text).join("")
+    for indent in ["", " ", "\t "] {
+      minus = log_with_celsius("{indent}−{rest}", position, separator)
+      hyphen = log_with_celsius("{indent}-{rest}", position, separator)
+      expect LogKind.temperatures.outcome(minus) == LogKind.temperatures.outcome(hyphen)
+    }
+  }
+}
+
+test "a minus anywhere else is left alone" {
+  leading = log_with_celsius("−26", each(0..=3), each(separators))
+  expect LogKind.temperatures.outcome(leading) is :read(entries)
+    and entries.map(entry => entry.event) == [:reading("−1", -26), :reading("−1", -26)]
+  misplaced = log_with_celsius(each("26−", "1e−1", "−1e−1", "-−26"), 0, ',')
+  expect LogKind.temperatures.outcome(misplaced) is :refused(_)
+  expect event_in("haul,−H1,−deck,,") == :haul("−H1", "−deck")
 }
