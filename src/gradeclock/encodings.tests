@@ -1,8 +1,8 @@
 // Tests of the encodings that the command reads.
 import server/scenarios { CommandResult }
 import ./scenes {
-  demo_handling, demo_policy, handling_header, log_of, refusal, run, with_demo, write_handling,
-  write_policy, write_temperatures,
+  demo_handling, demo_policy, graded_demo, handling_header, log_of, refusal, row_of, run, with_demo,
+  write_handling, write_policy, write_temperatures,
 }
 
 // Windows-1252's characters from 0x80 to 0x9f, as Windows reads them. Its others are Latin-1's.
@@ -48,6 +48,22 @@ test "every character of Windows-1252 is read as it is in UTF-8" with scenarios 
     expect expected.stdout.contains("Waiting to be frozen: 129 lots")
     write_handling(saved_as(:windows_1252, handling))
     expect run() == expected
+  })
+}
+
+test "a grade in a Windows-1252 log is found in the policy" with scenarios {
+  handling = log_of(graded_demo, ["11:10:00,inspect,H3,,,,Første"])
+  with_demo(() => {
+    write_policy(demo_policy.replace("Standard", "Første"))
+    write_handling(saved_as(:windows_1252, handling.replace(",", ";").replace("\n", "\r\n")))
+    expect row_of(run(), "H3") == "H3 haul deck missing Første 300.0001 480 1h00m H3 30m 30m"
+  })
+}
+
+test "a Windows-1252 log that's also valid UTF-8 is read as UTF-8" with scenarios {
+  with_demo(() => {
+    write_handling(saved_as(:windows_1252, log_of(handling_header, ["11:00:00,haul,Ã¥1,deck,,"])))
+    expect row_of(run(), "å1") == "å1 haul deck missing Superior 90 240 51m å1 30m 30m"
   })
 }
 

@@ -1,7 +1,7 @@
 // Tests of what the command prints for --history.
 import server/scenarios { CommandResult }
 import ./scenes {
-  Part, demo_handling, handling_header, log_of, refusal, rows_of, run, temperature_header,
+  Part, demo_handling, handling_header, log_of, refusal, row_of, rows_of, run, temperature_header,
   with_demo, write_handling, write_temperatures,
 }
 
@@ -101,6 +101,21 @@ test "a history needs a lot that exists at that time, and files with no mistake"
     write_handling(demo_handling.replace("add,P1,,K2", "add,P1,,K1"))
     expect run("--history H3")
       == refusal("handling.csv: line 10: K1 was already used up or finished")
+  })
+}
+
+test "a pallet that's brought out on deck is waiting again, and loses a grade there"
+    with scenarios {
+  with_demo(() => {
+    write_handling(log_of(demo_handling, ["11:20:00,move,P1,deck,,"]))
+    ran = run()
+    lines = ran.stdout.lines()
+    expect lines[2] == "Waiting to be frozen: 4 lots"
+    expect lines[4..8].map(line => line.cut(' ').0) == ["H3", "P1", "B1", "H2"]
+    expect row_of(ran, "P1") == "P1 pallet deck missing Standard 240.185 480 1h20m H1 5h30m 10m"
+    past = run("--history P1")
+    expect rows_of(past, :path).size == 6
+    expect rows_of(past, :lost) == ["Superior 11:30:00Z P1 deck"]
   })
 }
 

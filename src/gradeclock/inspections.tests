@@ -129,6 +129,24 @@ test "a haul that's found to be spoiled loses every grade" with scenarios {
   })
 }
 
+test "spoiled fish that's discarded within the minute keeps what was found" with scenarios {
+  with_demo(() => {
+    write_handling(log_of(graded_demo, [
+      "11:10:00,inspect,H3,,,,below grade",
+      "11:10:30,finish,H3,,,,",
+    ]))
+    expect run().exit_code == 0 and not run().stdout.contains("H3")
+    expect row_of(run("--all"), "H3") == "H3 haul - - below grade 900.0001 - - H3 10m 10m"
+    ran = run("--history H3")
+    expect rows_of(ran, :path) == [
+      "11:00:00Z H3 deck missing 10m 10m 30 30",
+      "11:10:00Z H3 deck inspected 0m 0m 870.0001 900.0001",
+    ]
+    expect rows_of(ran, :lost)
+      == ["Superior", "Standard", "Production"].map(grade => "{grade} 11:10:00Z H3 deck")
+  })
+}
+
 test "spoiled fish stays as it is, whatever is found next" with scenarios {
   note = "gradeclock: H3 was found to be Production at 2027-01-05T11:20:00Z, "
     + "but a lost grade never comes back\n"

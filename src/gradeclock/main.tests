@@ -2,8 +2,8 @@
 // Each other subject has a file beside this one, and scenes.tests has the helpers that they share.
 import server/scenarios { CommandResult, run_command }
 import ./scenes {
-  demo_handling, demo_policy, demo_temperatures, files, handling_header, log_of, refusal, run,
-  temperature_header, with_demo, write_handling, write_policy, write_temperatures,
+  demo_handling, demo_policy, demo_temperatures, files, graded_demo, handling_header, log_of,
+  refusal, run, temperature_header, with_demo, write_handling, write_policy, write_temperatures,
 }
 
 // The figures were worked out by hand.
@@ -39,6 +39,21 @@ test "without --at, the report runs up to now, and says what it left out" with s
   })
 }
 
+test "the three kinds of note come in order, and don't stop the report" with scenarios {
+  handling = log_of(graded_demo, ["11:20:00,inspect,B1,,,,Superior", "11:45:00,move,H3,bin,,,"])
+  stderr = """
+    gradeclock: handling.csv: line 12: there's no line ending, so the log may be cut short
+    gradeclock: left out 1 row dated after 2027-01-05T11:30:00Z
+    gradeclock: B1 was found to be Superior at 2027-01-05T11:20:00Z, but a lost grade never comes back
+
+    """
+  with_demo(() => {
+    before = run()
+    write_handling(handling.trim())
+    expect run() == CommandResult { stdout: before.stdout, stderr }
+  })
+}
+
 test "a mistake names its file and line, and no report is printed" with scenarios {
   with_demo(() => {
     write_handling(demo_handling.replace("add,P1,,K2", "add,P1,,K1"))
@@ -51,6 +66,31 @@ test "a mistake names its file and line, and no report is printed" with scenario
     expect run() == refusal("policy.json: two grades have the same name")
     expect run_command("a b c") == refusal("a: no such file or folder")
     expect run_command("{files} --at noon").exit_code == 2
+  })
+}
+
+test "if neither log is well formed, the temperature log's mistake is named" with scenarios {
+  with_demo(() => {
+    write_handling(demo_handling.replace("move,H1,bin", "move,H1,"))
+    write_temperatures(demo_temperatures.replace("deck,5", "deck,x"))
+    expect run() == refusal(
+      "temperatures.csv: celsius: must be a number with at most 4 decimal places, on line 2"
+    )
+  })
+}
+
+test "a missing file is named before any mistake, but after an earlier log's warning"
+    with scenarios {
+  stderr = """
+    gradeclock: handling.csv: line 10: there's no line ending, so the log may be cut short
+    gradeclock: lost.csv: no such file or folder
+
+    """
+  with_demo(() => {
+    write_policy("nonsense")
+    write_handling(demo_handling.trim())
+    expect run_command("policy.json handling.csv lost.csv")
+      == CommandResult { exit_code: 1, stderr }
   })
 }
 

@@ -1,15 +1,12 @@
 // Tests of what the command makes of a temperature: a sensor that fails, and either minus.
 import server/scenarios
 import ./scenes {
-  handling_header, log_of, refusal, row_of, rows_of, run, temperature_header, with_demo,
+  deck_haul, handling_header, log_of, refusal, row_of, rows_of, run, temperature_header, with_demo,
   without_padding, write_handling, write_temperatures,
 }
 
 // A handling log in which H1 is hauled into the hold at 06:00.
 const hold_haul: Text = log_of(handling_header, ["06:00:00,haul,H1,hold,,"])
-
-// A handling log in which H1 is hauled on deck at 09:30.
-const deck_haul: Text = log_of(handling_header, ["09:30:00,haul,H1,deck,,"])
 
 test "a sensor that recovers within its minute costs only that minute" with scenarios {
   with_demo(() => {

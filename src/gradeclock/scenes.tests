@@ -11,6 +11,9 @@ pub const demo_temperatures: Str = embed "../../demo/temperatures.csv"
 // The demo's handling log, ready for inspections. The first row that's added is on line 11.
 pub const graded_demo: Text = with_column(demo_handling, "found_grade")
 
+// A handling log in which H1 is hauled on deck at 09:30.
+pub const deck_haul: Text = log_of(handling_header, ["09:30:00,haul,H1,deck,,"])
+
 pub const handling_header = "time,action,lot,room,all_of,part_of"
 pub const temperature_header = "time,room,celsius"
 pub const files = "policy.json handling.csv temperatures.csv"

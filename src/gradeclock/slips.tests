@@ -2,8 +2,9 @@
 // that's cut short.
 import server/scenarios { CommandResult, write_file }
 import ./scenes {
-  demo_handling, demo_policy, demo_temperatures, handling_header, log_of, refusal, row_of, run,
-  temperature_header, with_demo, write_handling, write_policy, write_temperatures,
+  deck_haul, demo_handling, demo_policy, demo_temperatures, handling_header, log_of, refusal,
+  row_of, run, temperature_header, with_column, with_demo, write_handling, write_policy,
+  write_temperatures,
 }
 
 test "4,5 degrees in a comma-separated log isn't read as 4" with scenarios {
@@ -43,6 +44,26 @@ test "a blank cell needs no heading, and a column of another name is ignored" wi
       log_of("{handling_header},part_of2", two_hauls + ["11:25:00,batch,B1,bin,,H3,H2"])
     )
     expect row_of(run(), "B1").starts_with("B1 batch bin 1.5 Superior 80 ")
+  })
+}
+
+test "columns may be in any order, and each log ignores the other's" with scenarios {
+  reversed = demo_handling.lines().map(line => line.split(',').list().reversed().join(","))
+  with_demo(() => {
+    expected = run()
+    write_handling(with_column(reversed.join("\n"), "celsius", "−x").replace(",", "|"))
+    expect run() == expected
+    write_handling(demo_handling)
+    write_temperatures(with_column(demo_temperatures, "found_grade", "Production"))
+    expect run() == expected
+  })
+}
+
+test "a heading of one space can't be given twice" with scenarios {
+  with_demo(() => {
+    write_handling(deck_haul)
+    write_temperatures(log_of("{temperature_header}, , ", ["09:30:00,deck,1,,"]))
+    expect run() == refusal("temperatures.csv: two columns have the same name, on line 1")
   })
 }
 
@@ -94,6 +115,18 @@ test "a note may be quoted, but only within one line" with scenarios {
   })
 }
 
+test "a lone CR is refused, except within quotes" with scenarios {
+  with_demo(() => {
+    write_handling(deck_haul)
+    write_temperatures(log_of("{temperature_header},note", ["09:30:00,deck,1,a\rb"]))
+    expect run() == refusal(
+      "temperatures.csv: a CR isn't followed by an LF, on line 2 (a line has to end in LF or CRLF)"
+    )
+    write_temperatures(log_of("{temperature_header},note", ["09:30:00,deck,1,\"a\rb\""]))
+    expect row_of(run(), "H1").starts_with("H1 haul deck missing Superior 120 ")
+  })
+}
+
 fn cut_warning(file: Str, line: Int) -> Text {
   "gradeclock: {file}: line {line}: there's no line ending, so the log may be cut short\n"
 }
@@ -101,8 +134,8 @@ fn cut_warning(file: Str, line: Int) -> Text {
 test "a log with no last line ending gets a warning, and its row still applies" with scenarios {
   line_end = each("\n", "\r\n")
   options = each("", "--history H1")
-  handling = "{handling_header}{line_end}2027-01-05T09:30:00Z,haul,H1,deck,,"
-  temperatures = "{temperature_header}{line_end}2027-01-05T09:30:00Z,deck,1"
+  handling = deck_haul.trim().replace("\n", line_end)
+  temperatures = log_of(temperature_header, ["09:30:00,deck,1"]).trim().replace("\n", line_end)
   with_demo(() => {
     write_policy(demo_policy.trim())
     write_handling(handling + line_end)
