@@ -23,15 +23,16 @@ pub BadRow is Shown {
   fn text(self) -> Text { "line {@line}: {@problem.message}" }
 }
 
-table Action | has_room: Bool | has_ingredients: Bool {
-  haul       | true           | false
-  move       | true           | false
-  batch      | true           | true
-  block      | true           | true
-  pallet     | true           | true
-  add        | false          | true
-  finish     | false          | false
-  inspect    | false          | false
+// The cells that each action uses, apart from its time and its lot.
+table Action | has_room: Bool | has_ingredients: Bool | has_grade: Bool {
+  haul       | true           | false                 | false
+  move       | true           | false                 | false
+  batch      | true           | true                  | false
+  block      | true           | true                  | false
+  pallet     | true           | true                  | false
+  add        | false          | true                  | false
+  finish     | false          | false                 | false
+  inspect    | false          | false                 | true
 }
 
 // Spaces separate the names in a list of ingredients.
@@ -70,8 +71,8 @@ fn HandlingRow.event(self) -> Event {
     fail Problem.takes_no_ingredients
   }
 
-  if @action == :inspect and @found_grade.is_empty() { fail Problem.needs_grade }
-  if @action != :inspect and not @found_grade.is_empty() { fail Problem.takes_no_grade }
+  if @action.has_grade and @found_grade.is_empty() { fail Problem.needs_grade }
+  if not @action.has_grade and not @found_grade.is_empty() { fail Problem.takes_no_grade }
 
   match @action {
     :haul => :haul(@lot, @room)
