@@ -1,6 +1,8 @@
 // Reads the foreman's two CSV logs: one of handling, and one of temperatures.
 pub module
 
+part sheet
+
 import csv
 import time { Timestamp }
 import ./gradeclock { Ingredient }
@@ -86,40 +88,6 @@ fn HandlingRow.event(self) -> Event {
   }
 }
 
-const separators: List<csv.Separator> = [',', ';', '\t', '|']
-
-// Whether this finds the columns that both logs have.
-fn splits_header(text: Str, separator: csv.Separator) -> Bool {
-  reader = csv.named_reader(text, separator) catch _ { return false }
-  ["time", "room"].all(column => reader.names.any(name => name.trim() == column))
-}
-
-// The header decides, since the rows may hold any text. If no separator fits it, the log will be
-// refused, and the guess only serves to say why.
-fn separator_of(text: Str) -> csv.Separator {
-  separators.first_where(each => splits_header(text, each)) else csv.guess_separator(text)
-}
-
-// The text as far as the first line that ends between quotes, or all of it if none does. A reader
-// has to refuse that line, since it can't find the closing quote. Given more, it would take two
-// stray quotes, such as ditto marks, to make one cell of the rows between them.
-fn through_open_quote(text: Str) -> Str {
-  var start = 0, is_quoted = false
-  for piece in text.split('"') {
-    if is_quoted and piece.find('\n') is some(end) { return text[..start + end] }
-    start += piece.size + 1
-    is_quoted = not is_quoted
-  }
-
-  text
-}
-
-// A quote that the reader found to be unclosed may be closed further down the log.
-fn refuse(error: csv.ParseError) -> never {
-  if error.kind == :unclosed_quote { fail BadRow { line: error.line, problem: :open_quote } }
-  fail error
-}
-
 // Norwegian number formats write a minus as U+2212. Returns the cell with a hyphen instead, or none
 // if it doesn't begin with one.
 fn with_hyphen(cell: Str) -> Text? {
@@ -128,71 +96,48 @@ fn with_hyphen(cell: Str) -> Text? {
   if indent.is_blank() { "{indent}-{number}" } else { none }
 }
 
-// Decodes the reader's row as if one cell held `new_cell`. A reader's cells can't be changed, so
-// the row is written out and read again.
-fn decode_changed<Row: csv.Csv + Owned>(
-  reader: csv.Reader,
-  column: Size,
-  new_cell: Str,
-  options: csv.RecordOptions,
-) -> Row {
-  var cells = copy reader.row, text = ""
-  cells[column] = new_cell
-  csv.add_exact_row(edit text, reader.names, ',')
-  csv.add_exact_row(edit text, cells, ',')
-  var changed = csv.named_reader(text, ',')
-  _ = changed.next()
-  changed.decode<Row>(options) catch e { fail csv.RecordError { ..e, line: reader.line } }
+fn handling_event(sheet: Sheet) -> Event {
+  row = sheet.decode<HandlingRow>()
+  row.event() catch problem { fail BadRow { line: sheet.line(), problem } }
 }
 
-fn read_entries<Row: csv.Csv + Owned>(
-  text: Str,
-  event_of: fn(Row) -> Event fails Problem,
-) -> List<Entry> {
-  // A Norwegian spreadsheet separates its cells with semicolons, and writes a decimal comma.
-  separator = separator_of(text)
-  decimal_mark: csv.DecimalMark = if separator == ';' { :comma } else { :point }
-  options = csv.RecordOptions { allow_missing: ["found_grade"], trim_cells: true, decimal_mark }
-
-  var reader = csv.named_reader(through_open_quote(text), separator) catch e { refuse(e) }
-  var entries = List<Entry>()
-  celsius_column = reader.names.find_where(name => name.trim() == "celsius")
-  unheaded_columns =
-    List.filled_by(reader.names.size, i => i).filter(i => reader.names[i].is_blank())
-  while (reader.next() catch e { refuse(e) }) {
-    if reader.row.all(cell => cell.is_blank()) { continue }
-    line = reader.line
-
-    // Such text may be an ingredient that was typed one cell too far, or the rest of a number.
-    if unheaded_columns.any(column => not reader.row[column].is_blank()) {
-      fail BadRow { line, problem: :no_heading }
-    }
-
-    time = reader.decode<Timed>(options).time
-    row = if celsius_column is some(column) and with_hyphen(reader.row[column]) is some(cell) {
-      decode_changed<Row>(reader, column, cell, options)
-    } else {
-      reader.decode<Row>(options)
-    }
-
-    event = event_of(row) catch Problem(problem) { fail BadRow { line, problem } }
-
-    entries.push(Entry { line, time, event })
+fn temperature_event(sheet: Sheet, celsius_column: Size?) -> Event {
+  row = if celsius_column is some(column) and with_hyphen(sheet.cell(column)) is some(cell) {
+    sheet.decode_changed<TemperatureRow>(column, cell)
+  } else {
+    sheet.decode<TemperatureRow>()
   }
 
-  // This checks the header, so that a lone row with no header isn't taken for an empty log.
+  :reading(row.room, row.celsius)
+}
+
+// `Row` has the columns that `event_of` needs.
+fn read_entries<Row: csv.Csv + Owned>(
+  take sheet: Sheet,
+  event_of: fn(Sheet) -> Event fails BadRow | csv.ParseError | csv.RecordError,
+) -> List<Entry> {
+  var entries = List<Entry>()
+  while sheet.next() {
+    time = sheet.decode<Timed>().time
+    entries.push(Entry { line: sheet.line(), time, event: event_of(sheet) })
+  }
+
+  // Without this, a lone row with no header would be taken for an empty log.
   if entries.is_empty() {
-    _ = csv.decode<Timed>(text, separator, options)
-    _ = csv.decode<Row>(text, separator, options)
+    sheet.check_header<Timed>()
+    sheet.check_header<Row>()
   }
 
   entries
 }
 
 pub fn read_handling(text: Str) -> List<Entry> fails BadRow | csv.ParseError | csv.RecordError {
-  read_entries<HandlingRow>(text, row => row.event())
+  sheet = Sheet.open(text, optional_columns: ["found_grade"])
+  read_entries<HandlingRow>(sheet, handling_event)
 }
 
 pub fn read_temperatures(text: Str) -> List<Entry> fails BadRow | csv.ParseError | csv.RecordError {
-  read_entries<TemperatureRow>(text, row => Event.reading(row.room, row.celsius))
+  sheet = Sheet.open(text)
+  celsius_column = sheet.find_column("celsius")
+  read_entries<TemperatureRow>(sheet, each => temperature_event(each, celsius_column))
 }
