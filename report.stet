@@ -5,32 +5,24 @@ import time
 import unicode
 import ./gradeclock { Factory, Origin }
 import ./history { History, Loss, Stay }
-import ./meter { Minute }
+import ./meter { Exposure, Minute }
 import ./outlook { Stage, Standing }
 import ./policy { Celsius, below_grade }
 
-const headings: List<Text> = [
-  "Lot", "Kind", "Room", "°C", "Grade", "Spent", "Limit", "Drops in", "Haul", "Counted", "Missing",
-]
+data Column { heading: Text, align: unicode.Align }
 
-const alignments: List<unicode.Align> = [
-  :left,
-  :left,
-  :left,
-  :right,
-  :left,
-  :right,
-  :right,
-  :right,
-  :left,
-  :right,
-  :right,
-]
+fn left(heading: Str) -> Column { Column { heading, align: :left } }
+fn right(heading: Str) -> Column { Column { heading, align: :right } }
 
-table title(stage: Stage) -> Str {
-  :waiting  => "Waiting to be frozen"
-  :stored   => "In the freezers and the hold"
-  :finished => "Used up or finished"
+fn lay_out(columns: [Column], take rows: List<List<Text>>) -> Text {
+  rows.insert(0, columns.map(column => column.heading))
+  unicode.format_table(rows, columns.map(column => column.align))
+}
+
+// A title with a count of `noun`s, and then a table if there are any.
+fn section(caption: Str, noun: Str, columns: [Column], take rows: List<List<Text>>) -> Text {
+  text = "\n{caption}: {rows.size.with_noun(noun, "{noun}s")}\n"
+  if rows.is_empty() { text } else { text + lay_out(columns, rows) }
 }
 
 fn span(minutes: Int) -> Text {
@@ -42,45 +34,58 @@ fn span(minutes: Int) -> Text {
 
 fn time_cell(minute: Minute) -> Text { "{time.Timestamp.of(Moment.from_seconds(minute * 60))}" }
 
+// Points and degrees aren't rounded, so the figure that's shown always agrees with the grade.
+fn figure_cell<Figure: Shown>(figure: Figure) -> Text { "{figure}".without_trailing_zeros() }
+
 fn temperature_cell(temperature: Celsius?) -> Text {
   celsius = temperature else return "missing"
-  celsius.text().without_trailing_zeros()
+  figure_cell(celsius)
 }
 
-// Points aren't rounded, so the figure that's shown always agrees with the grade.
-fn row(standing: Standing) -> List<Text> {
-  exposure = standing.exposure
+fn counted_cell(exposure: Exposure) -> Text {
+  span(exposure.measured_minutes + exposure.missing_minutes)
+}
+
+fn missing_cell(exposure: Exposure) -> Text { span(exposure.missing_minutes) }
+
+const lot_columns: List<Column> = [
+  left("Lot"),
+  left("Kind"),
+  left("Room"),
+  right("°C"),
+  left("Grade"),
+  right("Spent"),
+  right("Limit"),
+  right("Drops in"),
+  left("Haul"),
+  right("Counted"),
+  right("Missing"),
+]
+
+fn lot_row(standing: Standing) -> List<Text> {
   [
     standing.lot,
     standing.kind.name,
     standing.room?.name else "-",
     if standing.room is none { "-" } else { temperature_cell(standing.temperature) },
     standing.grade?.name else below_grade,
-    exposure.points.text().without_trailing_zeros(),
-    if standing.grade is some(grade) { grade.limit.text().without_trailing_zeros() } else { "-" },
+    figure_cell(standing.exposure.points),
+    if standing.grade is some(grade) { figure_cell(grade.limit) } else { "-" },
     if standing.minutes_to_drop is some(minutes) { span(minutes) } else { "-" },
     standing.origin.haul,
-    span(exposure.measured_minutes + exposure.missing_minutes),
-    span(exposure.missing_minutes),
+    counted_cell(standing.exposure),
+    missing_cell(standing.exposure),
   ]
 }
 
-// A title with a count of `noun`s, and then a table if there are any.
-fn section(
-  caption: Str,
-  noun: Str,
-  columns: List<Text>,
-  take rows: List<List<Text>>,
-  aligned: [unicode.Align] = [],
-) -> Text {
-  text = "\n{caption}: {rows.size.with_noun(noun, "{noun}s")}\n"
-  if rows.is_empty() { return text }
-  rows.insert(0, columns)
-  text + unicode.format_table(rows, aligned)
+fn lots_section(caption: Str, standings: [Standing]) -> Text {
+  section(caption, "lot", lot_columns, standings.map(lot_row))
 }
 
-fn lots_section(caption: Str, standings: [Standing]) -> Text {
-  section(caption, "lot", headings, standings.map(row), alignments)
+table title(stage: Stage) -> Str {
+  :waiting  => "Waiting to be frozen"
+  :stored   => "In the freezers and the hold"
+  :finished => "Used up or finished"
 }
 
 pub fn render(ship: Factory, shows_finished: Bool = false) -> Text {
@@ -95,50 +100,47 @@ pub fn render(ship: Factory, shows_finished: Bool = false) -> Text {
   text
 }
 
+const stay_columns: List<Column> = [
+  left("From"),
+  left("Lot"),
+  left("Room"),
+  right("Warmest"),
+  right("Counted"),
+  right("Missing"),
+  right("Points"),
+  right("Total"),
+]
+
 fn stay_row(stay: Stay) -> List<Text> {
-  exposure = stay.exposure
   [
     time_cell(stay.from),
     stay.lot,
     stay.room,
     if stay.is_inspection { "inspected" } else { temperature_cell(stay.warmest) },
-    span(exposure.measured_minutes + exposure.missing_minutes),
-    span(exposure.missing_minutes),
-    exposure.points.text().without_trailing_zeros(),
-    stay.total.text().without_trailing_zeros(),
+    counted_cell(stay.exposure),
+    missing_cell(stay.exposure),
+    figure_cell(stay.exposure.points),
+    figure_cell(stay.total),
   ]
 }
 
-fn path_section(stays: [Stay]) -> Text {
-  section(
-    "Path of its worst fish",
-    "stay",
-    ["From", "Lot", "Room", "Warmest", "Counted", "Missing", "Points", "Total"],
-    stays.map(stay_row),
-    [:left, :left, :left, :right, :right, :right, :right, :right],
-  )
-}
+const loss_columns: List<Column> = [left("Grade"), left("Lost at"), left("Lot"), left("Room")]
 
-fn losses_section(losses: [Loss]) -> Text {
-  rows: List<List<Text>> =
-    losses.map(loss => [loss.grade.name, time_cell(loss.at), loss.lot, loss.room])
-  section("Lost on that path", "grade", ["Grade", "Lost at", "Lot", "Room"], rows)
-}
+fn loss_row(loss: Loss) -> List<Text> { [loss.grade.name, time_cell(loss.at), loss.lot, loss.room] }
 
-fn hauls_section(hauls: [Origin]) -> Text {
-  rows: List<List<Text>> = hauls.map(each => [each.haul, time_cell(each.hauled_at)])
-  section("Made from", "haul", ["Haul", "Hauled at"], rows)
-}
+const haul_columns: List<Column> = [left("Haul"), left("Hauled at")]
+
+fn haul_row(origin: Origin) -> List<Text> { [origin.haul, time_cell(origin.hauled_at)] }
 
 // `shows_finished` is about the lots that it went into. The lot itself is always shown.
 pub fn render_history(past: History, shows_finished: Bool = false) -> Text {
   // The heading is laid out as a table too, which keeps control characters in the name from being
   // printed.
   unicode.format_table([["History of {past.standing.lot} at {time_cell(past.at)}"]], [])
-    + unicode.format_table([headings, row(past.standing)], alignments)
-    + path_section(past.stays)
-    + losses_section(past.losses)
-    + hauls_section(past.made_from)
+    + lay_out(lot_columns, [lot_row(past.standing)])
+    + section("Path of its worst fish", "stay", stay_columns, past.stays.map(stay_row))
+    + section("Lost on that path", "grade", loss_columns, past.losses.map(loss_row))
+    + section("Made from", "haul", haul_columns, past.made_from.map(haul_row))
     + lots_section(
       "Went into",
       past.went_into.filter(lot => shows_finished or lot.room is not none),
