@@ -1,9 +1,10 @@
-// Lays out the factory's standings, or a lot's history, as tables for the foreman.
+// Lays out the factory's standings, or a lot's history, as tables for the foreman, and words the
+// note on an overruled inspection.
 pub module
 
 import time
 import unicode
-import ./gradeclock { Factory, Origin }
+import ./gradeclock { Factory, Inspection, Origin }
 import ./history { History, Loss, Stay }
 import ./meter { Exposure, Minute }
 import ./outlook { Stage, Standing }
@@ -145,4 +146,11 @@ pub fn render_history(past: History, shows_finished: Bool = false) -> Text {
       "Went into",
       past.went_into.filter(lot => shows_finished or lot.room is not none),
     )
+}
+
+// Says why one of a factory's `overruled` inspections changed nothing. Unlike a table, it keeps any
+// control characters in the names.
+pub fn overruled_note(found: Inspection) -> Text {
+  at = time_cell(found.at)
+  "{found.lot} was found to be {found.grade} at {at}, but a lost grade never comes back"
 }

@@ -1,6 +1,6 @@
 // The command, which reads the foreman's three files and prints the report, or a lot's history.
 import cli
-import gradeclock { Inspection, Refusal }
+import gradeclock { Refusal }
 import io
 import system
 import time { Timestamp }
@@ -67,11 +67,6 @@ fn read_log(file: cli.File) -> Text {
   if bytes.utf8() is some(text) { text } else { from_windows_1252(bytes) }
 }
 
-fn overruled_note(found: Inspection) -> Text {
-  at = Timestamp.of(Moment.from_seconds(found.at * 60))
-  "{found.lot} was found to be {found.grade} at {at}, but a lost grade never comes back"
-}
-
 fn make_report(options: Options) -> Text {
   (policy_text, handling_text, temperature_text) =
     (read_policy(options.policy), read_log(options.handling), read_log(options.temperatures))
@@ -100,7 +95,7 @@ fn make_report(options: Options) -> Text {
   }
 
   for inspection in ship.overruled {
-    io.print_error("gradeclock: {system.unquoted_line(overruled_note(inspection))}")
+    io.print_error("gradeclock: {system.unquoted_line(report.overruled_note(inspection))}")
   }
 
   lot = options.history else return report.render(ship, shows_finished: options.all)
