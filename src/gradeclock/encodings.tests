@@ -6,6 +6,7 @@ import ./scenes {
 }
 
 // Windows-1252's characters from 0x80 to 0x9f, as Windows reads them. Its others are Latin-1's.
+// The tests keep their own table, so that they'd notice a slip in the decoder's.
 const windows_extras = "€\u{81}‚ƒ„…†‡ˆ‰Š‹Œ\u{8d}Ž\u{8f}\u{90}‘’“”•–—˜™š›œ\u{9d}žŸ"
 
 type Encoding = utf8 | windows_1252
