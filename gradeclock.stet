@@ -16,9 +16,10 @@ pub data Ingredient { lot: Text, is_used_up: Bool }
 // One repack or add, in which `lot` received fish from each of `sources`.
 pub data Mix { lot: Text, sources: List<Text> }
 
-// `room` is a position in the policy's rooms.
-pub data Stay { room: Size, meter_on_entry: Exposure }
-pub type Place = aboard(Stay) | finished(at: Minute)
+// A lot's time in its present room, which is given as a position in the policy's rooms. It owes
+// whatever the room's meter has added since `meter_on_entry`.
+pub data Visit { room: Size, meter_on_entry: Exposure }
+pub type Place = aboard(Visit) | finished(at: Minute)
 
 // The haul that a lot's minutes are counted from.
 pub data Origin { haul: Text, hauled_at: Minute }
@@ -151,18 +152,18 @@ pub spec fn are_in_order_hauled(hauls: [Origin]) -> Bool {
 spec fn Lot.is_fully_counted(self, meters: [Meter], now: Int) -> Bool {
   match @place {
     :finished(at) => @carried.counted() == at - @origin.hauled_at
-    :aboard(stay) => stay.room < meters.size
-      and @carried.counted() + meters[stay.room].total.counted() - stay.meter_on_entry.counted()
+    :aboard(visit) => visit.room < meters.size
+      and @carried.counted() + meters[visit.room].total.counted() - visit.meter_on_entry.counted()
         == now - @origin.hauled_at
   }
 }
 
 spec fn Lot.is_fairly_charged(self, meters: [Meter], policy: Policy) -> Bool {
   @carried.is_fair(policy)
-    and if @place is :aboard(stay) {
-      meters.get(stay.room) is some(meter)
-        and stay.meter_on_entry.is_fair_since(Exposure {}, policy)
-        and meter.total.is_fair_since(stay.meter_on_entry, policy)
+    and if @place is :aboard(visit) {
+      meters.get(visit.room) is some(meter)
+        and visit.meter_on_entry.is_fair_since(Exposure {}, policy)
+        and meter.total.is_fair_since(visit.meter_on_entry, policy)
     }
 }
 
@@ -179,7 +180,7 @@ fn Factory.exposure_of(self, lot: Lot) -> Exposure {
 
   match lot.place {
     :finished(_) => lot.carried
-    :aboard(stay) => lot.carried.plus(@meters[stay.room].total.minus(stay.meter_on_entry))
+    :aboard(visit) => lot.carried.plus(@meters[visit.room].total.minus(visit.meter_on_entry))
   }
 }
 
@@ -201,31 +202,31 @@ pub fn Factory.exposure(self, name: Str) -> Exposure? {
 // A lot's exposure in the smallest units of Points, or 0 if there's no such lot.
 pub spec fn Factory.spent(self, name: Str) -> Int {
   lot = @lots.get(name) else return 0
-  :aboard(stay) = lot.place else return lot.carried.points.units
-  meter = @meters.get(stay.room) else return 0
-  lot.carried.points.units + meter.total.points.units - stay.meter_on_entry.points.units
+  :aboard(visit) = lot.place else return lot.carried.points.units
+  meter = @meters.get(visit.room) else return 0
+  lot.carried.points.units + meter.total.points.units - visit.meter_on_entry.points.units
 }
 
 // How many of a lot's minutes had no temperature, or 0 if there's no such lot.
 pub spec fn Factory.missing(self, name: Str) -> Int {
   lot = @lots.get(name) else return 0
-  :aboard(stay) = lot.place else return lot.carried.missing_minutes
-  meter = @meters.get(stay.room) else return 0
-  lot.carried.missing_minutes + meter.total.missing_minutes - stay.meter_on_entry.missing_minutes
+  :aboard(visit) = lot.place else return lot.carried.missing_minutes
+  meter = @meters.get(visit.room) else return 0
+  lot.carried.missing_minutes + meter.total.missing_minutes - visit.meter_on_entry.missing_minutes
 }
 
 fn Factory.find_room(self, name: Str) -> Size {
   @policy.rooms.find_where(room => room.name == name) else fail Refusal.unknown_room(name)
 }
 
-fn Factory.find_aboard(self, name: Str) -> (Lot, Stay) {
+fn Factory.find_aboard(self, name: Str) -> (Lot, Visit) {
   lot = @lots.get(name) else fail Refusal.unknown_lot(name)
-  :aboard(stay) = lot.place else fail Refusal.lot_is_finished(name)
-  (lot, stay)
+  :aboard(visit) = lot.place else fail Refusal.lot_is_finished(name)
+  (lot, visit)
 }
 
 fn Factory.entering(self, room: Size) -> Place {
-  :aboard(Stay { room, meter_on_entry: @meters[room].total })
+  :aboard(Visit { room, meter_on_entry: @meters[room].total })
 }
 
 // Puts a lot in `room` now, with the whole record of `source`, which may be the lot itself.
@@ -252,8 +253,8 @@ pub spec fn Factory.is_aboard(self, name: Str) -> Bool {
 
 pub spec fn Factory.is_in(self, name: Str, room: Str) -> Bool {
   @lots.get(name) is some(lot)
-    and lot.place is :aboard(stay)
-    and @policy.rooms.get(stay.room) is some(found)
+    and lot.place is :aboard(visit)
+    and @policy.rooms.get(visit.room) is some(found)
     and found.name == room
 }
 
@@ -293,11 +294,11 @@ pub fn Factory.advance(edit self, to: Minute) fails Refusal {
   // Each lot aboard pays for each minute, at the temperature of the room that it's in.
   claim if succeeds {
     every name, lot in @lots {
-      if lot.place is :aboard(stay) {
+      if lot.place is :aboard(visit) {
         @spent(name)
-            == (old self).spent(name) + (old @meters)[stay.room].cost(@policy, old @now, to)
+            == (old self).spent(name) + (old @meters)[visit.room].cost(@policy, old @now, to)
           and @missing(name)
-            == (old self).missing(name) + (old @meters)[stay.room].missing(@policy, old @now, to)
+            == (old self).missing(name) + (old @meters)[visit.room].missing(@policy, old @now, to)
       }
     }
   }

@@ -30,9 +30,9 @@ pub spec fn Factory.has_inspected(self, name: Str, grade: Str, before: Factory) 
   (grades, had) = (@policy.grades, before.spent(name))
   lot.origin == earlier.origin
     and @missing(name) == before.missing(name)
-    and lot.place is :aboard(stay)
-    and earlier.place is :aboard(earlier_stay)
-    and stay.room == earlier_stay.room
+    and lot.place is :aboard(visit)
+    and earlier.place is :aboard(earlier_visit)
+    and visit.room == earlier_visit.room
     and lot.carried.inspection_points.units - earlier.carried.inspection_points.units
       == @spent(name) - had
     and any i in 0..=grades.size {
@@ -83,7 +83,7 @@ pub fn Factory.inspect(edit self, name: Str, grade: Str) fails Refusal {
   claim (old @arrivals).is_prefix_of(@arrivals)
   claim @keeps_hauls_and_mixes(before: old self)
 
-  (lot, stay) = @find_aboard(name)
+  (lot, visit) = @find_aboard(name)
   before = @exposure_of(lot)
   (found, present) = (@find_grade(grade), @policy.grades_lost(before.points))
   if found < present { @overruled.push(Inspection { lot: name, grade, at: @now }) }
@@ -91,8 +91,8 @@ pub fn Factory.inspect(edit self, name: Str, grade: Str) fails Refusal {
 
   added = @policy.grades[found - 1].limit + 0.0001 - before.points
   carried = before.plus(Exposure { points: added, inspection_points: added })
-  step = Arrival { lot: name, room: stay.room, at: @now, carried: before, previous: lot.arrival }
+  step = Arrival { lot: name, room: visit.room, at: @now, carried: before, previous: lot.arrival }
   @arrivals.push(Arrival { ..step, is_inspection: true })
   @arrivals.push(Arrival { ..step, carried, previous: @arrivals.size - 1 })
-  @lots[name] = Lot { ..lot, carried, place: @entering(stay.room), arrival: @arrivals.size - 1 }
+  @lots[name] = Lot { ..lot, carried, place: @entering(visit.room), arrival: @arrivals.size - 1 }
 }

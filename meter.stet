@@ -77,7 +77,7 @@ internal fn Exposure.minus(self, other: Exposure) -> Exposure {
 pub data Reading { taken_at: Minute, temperature: Celsius? }
 
 // Some sensors give -127 when they fail, so a reading below -100 °C counts as an empty one.
-pub fn believed(temperature: Celsius?) -> Celsius? {
+pub fn plausible(temperature: Celsius?) -> Celsius? {
   claim if temperature is some(celsius) and celsius >= -100 {
     result == temperature
   } else {
@@ -129,8 +129,8 @@ internal fn Meter.temperature(self, policy: Policy, now: Minute) -> Celsius? {
 
   latest = try @latest
   age = now - latest.taken_at
-  is_believed = latest.sensor == :working or (latest.sensor == :recovered and age > 0)
-  if is_believed and age < policy.reading_lasts_minutes { latest.costliest } else { none }
+  is_sensor_up = latest.sensor == :working or (latest.sensor == :recovered and age > 0)
+  if is_sensor_up and age < policy.reading_lasts_minutes { latest.costliest } else { none }
 }
 
 // The reading is summed up with those of the same minute, and earlier minutes no longer count.
@@ -142,7 +142,7 @@ pub spec fn Meter.has_recorded(self, policy: Policy, reading: Reading, before: M
     Summary { taken_at: reading.taken_at }
   }
 
-  temperature = believed(reading.temperature)
+  temperature = plausible(reading.temperature)
   is_outdone = earlier.costliest is not none
     and policy.rate_at(earlier.costliest) > policy.rate_at(temperature)
   latest.taken_at == reading.taken_at
@@ -160,7 +160,7 @@ internal fn Meter.record(edit self, policy: Policy, reading: Reading) {
 
   var summary = Summary { taken_at: reading.taken_at }
   if @latest is some(earlier) and earlier.taken_at == reading.taken_at { summary = earlier }
-  if believed(reading.temperature) is some(celsius) {
+  if plausible(reading.temperature) is some(celsius) {
     if summary.sensor == :failed { summary.sensor = :recovered }
     if summary.costliest is none or policy.rate_at(celsius) >= policy.rate_at(summary.costliest) {
       summary.costliest = celsius

@@ -222,12 +222,12 @@ pub fn Factory.add(edit self, name: Str, ingredients: [Ingredient]) fails Refusa
   claim if succeeds { @has_recorded_mix(name, ingredients, before: old self) }
   claim @keeps_time_and_meters(before: old self)
 
-  (lot, stay) = @find_aboard(name)
+  (lot, visit) = @find_aboard(name)
   @check_ingredients(ingredients)
   if ingredients.any(each => each.lot == name) { fail Refusal.named_twice(name) }
   worst = @worst_of(ingredients)
   source: Str = if @points(worst) > @points(name) { worst } else { name }
   @use_up(ingredients)
-  @carry_on(name, source, lot.kind, stay.room)
+  @carry_on(name, source, lot.kind, visit.room)
   @mixes.push(Mix.of(name, ingredients))
 }

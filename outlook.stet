@@ -41,9 +41,9 @@ pub fn standing(ship: Factory, name: Str) -> Standing {
   exposure = ship.exposure(name) else panic("every lot has an exposure")
   grade = ship.policy.grade(exposure.points)
   var found = Standing { lot: name, kind: lot.kind, origin: lot.origin, exposure, grade }
-  if lot.place is :aboard(stay) {
-    found.room = ship.policy.rooms[stay.room]
-    found.temperature = ship.meters[stay.room].temperature(ship.policy, ship.now)
+  if lot.place is :aboard(visit) {
+    found.room = ship.policy.rooms[visit.room]
+    found.temperature = ship.meters[visit.room].temperature(ship.policy, ship.now)
     rate = ship.policy.rate_at(found.temperature)
     found.minutes_to_drop = minutes_to_drop(ship.policy, exposure.points, rate)
   }
@@ -64,8 +64,8 @@ pub spec fn is_accurate(ship: Factory, shown: Standing) -> Bool {
     and match lot.place {
       :finished(_) =>
         shown.room is none and shown.temperature is none and shown.minutes_to_drop is none
-      :aboard(stay) => shown.room == ship.policy.rooms[stay.room]
-        and shown.temperature == ship.meters[stay.room].temperature_in(ship.policy, ship.now)
+      :aboard(visit) => shown.room == ship.policy.rooms[visit.room]
+        and shown.temperature == ship.meters[visit.room].temperature_in(ship.policy, ship.now)
         and shown.minutes_to_drop
           == minutes_to_drop(ship.policy, spent, ship.policy.rate_at(shown.temperature))
     }
@@ -83,8 +83,8 @@ pub fn stage_of(ship: Factory, name: Str) -> Stage {
     ship.is_in(name, room.name) and room.zone is :freezer | :hold
   }
 
-  :aboard(stay) = ship.lots[name].place else return :finished
-  match ship.policy.rooms[stay.room].zone {
+  :aboard(visit) = ship.lots[name].place else return :finished
+  match ship.policy.rooms[visit.room].zone {
     :deck => :waiting
     :freezer | :hold => :stored
   }

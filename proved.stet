@@ -1,6 +1,6 @@
 // Laws about several calls. This file is only here for its proofs, so users can't import it.
 import ./gradeclock { Factory }
-import ./meter { Minute, Summary, believed }
+import ./meter { Minute, Summary, plausible }
 import ./policy { Celsius, Policy }
 
 // No temperature costs more than the one at `position`, and none after it costs as much.
@@ -39,11 +39,11 @@ pub fn temperature_after(
 ) -> Celsius? {
   require room < ship.meters.size and given.size > 0 and minute >= ship.now
   require if ship.meters[room].latest is some(earlier) { earlier.taken_at < ship.now }
-  spec readings = given.map(each => believed(each))
+  spec readings = given.map(each => plausible(each))
   claim never panics
 
   // It's missing in the minute of a failure, if the sensor never came back, or once the readings
-  // have run out. At any other time, the sensor is believed.
+  // have run out. At any other time, it's the minute's costliest.
   claim (result is none)
     == ((minute == ship.now and readings.has(none))
       or readings[given.size - 1] is none
