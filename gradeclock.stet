@@ -225,8 +225,24 @@ fn Factory.find_aboard(self, name: Str) -> (Lot, Visit) {
   (lot, visit)
 }
 
-fn Factory.entering(self, room: Size) -> Place {
-  :aboard(Visit { room, meter_on_entry: @meters[room].total })
+// Returns the step's position.
+fn add_step(edit arrivals: List<Arrival>, take step: Arrival) -> Size {
+  arrivals.push(step)
+  arrivals.size - 1
+}
+
+// Adds a step to a path, and returns the lot that's then aboard at the end of it. This isn't a
+// method of Factory, whose claims don't hold halfway through a haul.
+fn arrive(
+  edit arrivals: List<Arrival>,
+  meters: [Meter],
+  take step: Arrival,
+  kind: Kind,
+  take origin: Origin,
+) -> Lot {
+  place = Place.aboard(Visit { room: step.room, meter_on_entry: meters[step.room].total })
+  carried = step.carried
+  Lot { kind, origin, carried, place, arrival: add_step(edit arrivals, step) }
 }
 
 // Puts a lot in `room` now, with the whole record of `source`, which may be the lot itself.
@@ -238,9 +254,8 @@ fn Factory.carry_on(edit self, name: Str, source: Str, kind: Kind, room: Size) {
   claim never panics
 
   lot = @lots[source]
-  (carried, arrival) = (@exposure_of(lot), @arrivals.size)
-  @arrivals.push(Arrival { lot: name, room, at: @now, carried, previous: lot.arrival })
-  @lots[name] = Lot { kind, origin: lot.origin, carried, place: @entering(room), arrival }
+  step = Arrival { lot: name, room, at: @now, carried: @exposure_of(lot), previous: lot.arrival }
+  @lots[name] = arrive(edit @arrivals, @meters, step, kind, lot.origin)
 }
 
 pub spec fn Factory.has_room(self, name: Str) -> Bool {
@@ -363,9 +378,8 @@ pub fn Factory.haul(edit self, name: Str, room: Str) fails Refusal {
   if @lots.has(name) { fail Refusal.name_is_taken(name) }
   position = @find_room(room)
   origin = Origin { haul: name, hauled_at: @now }
-  (carried, arrival) = (Exposure {}, @arrivals.size)
-  @arrivals.push(Arrival { lot: name, room: position, at: @now, carried, previous: none })
-  @lots[name] = Lot { kind: :haul, origin, carried, place: @entering(position), arrival }
+  step = Arrival { lot: name, room: position, at: @now, carried: Exposure {}, previous: none }
+  @lots[name] = arrive(edit @arrivals, @meters, step, :haul, origin)
   @hauls.push(origin)
 }
 

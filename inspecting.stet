@@ -90,9 +90,11 @@ pub fn Factory.inspect(edit self, name: Str, grade: Str) fails Refusal {
   if found <= present { return }
 
   added = @policy.grades[found - 1].limit + 0.0001 - before.points
-  carried = before.plus(Exposure { points: added, inspection_points: added })
-  step = Arrival { lot: name, room: visit.room, at: @now, carried: before, previous: lot.arrival }
-  @arrivals.push(Arrival { ..step, is_inspection: true })
-  @arrivals.push(Arrival { ..step, carried, previous: @arrivals.size - 1 })
-  @lots[name] = Lot { ..lot, carried, place: @entering(visit.room), arrival: @arrivals.size - 1 }
+  after = before.plus(Exposure { points: added, inspection_points: added })
+
+  // The inspection is a step of its own, and then the fish arrives again in the same room.
+  here = Arrival { lot: name, room: visit.room, at: @now, carried: before, previous: lot.arrival }
+  inspection = add_step(edit @arrivals, Arrival { ..here, is_inspection: true })
+  again = Arrival { ..here, carried: after, previous: inspection }
+  @lots[name] = arrive(edit @arrivals, @meters, again, lot.kind, lot.origin)
 }
