@@ -369,7 +369,6 @@ pub fn Factory.haul(edit self, name: Str, room: Str) fails Refusal {
     @lots[name].kind == :haul and @lots[name].origin.haul == name
   }
 
-  claim every other: Text { other == name or @spent(other) == (old self).spent(other) }
   claim @changes_only(name, before: old self)
   claim if succeeds {
     @hauls == old @hauls + [@lots[name].origin] and @mixes == old @mixes
@@ -387,9 +386,11 @@ pub fn Factory.move(edit self, name: Str, room: Str) fails Refusal {
   claim succeeds == (@has_room(room) and (old self).is_aboard(name))
   claim if fails { identical(self, old self) } else { @is_in(name, room) }
   claim if succeeds { @has_record_of(name, source: name, before: old self) }
-  claim every any_name: Text { @spent(any_name) == (old self).spent(any_name) }
   claim @changes_only(name, before: old self)
   claim @keeps_hauls_and_mixes(before: old self)
+
+  // This follows from those above, and is kept to say plainly that a move costs nothing.
+  claim every any_name: Text { @spent(any_name) == (old self).spent(any_name) }
 
   (lot, _) = @find_aboard(name)
   @carry_on(name, name, lot.kind, @find_room(room))
@@ -402,9 +403,11 @@ pub fn Factory.finish(edit self, name: Str) fails Refusal {
   claim if fails { identical(self, old self) } else { @lots[name].place == :finished(@now) }
   claim @lots.keys() == (old @lots).keys()
   claim if succeeds { @has_record_of(name, source: name, before: old self) }
-  claim every any_name: Text { @spent(any_name) == (old self).spent(any_name) }
   claim @changes_only(name, before: old self)
   claim @keeps_hauls_and_mixes(before: old self)
+
+  // This follows from those above, and is kept to say plainly that finishing costs nothing.
+  claim every any_name: Text { @spent(any_name) == (old self).spent(any_name) }
 
   (lot, _) = @find_aboard(name)
   @lots[name] = Lot { ..lot, carried: @exposure_of(lot), place: :finished(@now) }

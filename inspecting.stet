@@ -60,6 +60,7 @@ pub fn Factory.inspect(edit self, name: Str, grade: Str) fails Refusal {
     @has_inspected(name, grade, before: old self)
   }
 
+  // The next two claims follow from `has_inspected`, and are kept to say plainly what it's for.
   // The fish can't then be sold as better than it was found, and the inspection doesn't cost it the
   // grade that was found. Factory itself claims that no exposure goes down.
   claim if succeeds and @has_grade(grade) {
@@ -78,7 +79,6 @@ pub fn Factory.inspect(edit self, name: Str, grade: Str) fails Refusal {
   }
 
   // No other lot changes, even one that was made from this one, and nor does its path.
-  claim every other: Text { other == name or @spent(other) == (old self).spent(other) }
   claim @changes_only(name, before: old self)
   claim (old @arrivals).is_prefix_of(@arrivals)
   claim @keeps_hauls_and_mixes(before: old self)

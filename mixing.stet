@@ -42,8 +42,6 @@ pub spec fn Factory.is_first_worst(self, ingredients: [Ingredient], position: In
 // The name of the ingredient that has spent the most. A tie goes to the first.
 fn Factory.worst_of(self, ingredients: [Ingredient]) -> Text {
   proved require @can_mix(ingredients)
-  claim any ingredient in ingredients { ingredient.lot == result }
-  claim every ingredient in ingredients { @spent(ingredient.lot) <= @spent(result) }
   claim any i in 0..ingredients.size {
     ingredients[i].lot == result and @is_first_worst(ingredients, i)
   }
@@ -140,20 +138,9 @@ pub fn Factory.repack(edit self, name: Str, product: Product, room: Str, ingredi
   claim succeeds
     == (@has_room(room) and not (old @lots).has(name) and (old self).can_mix(ingredients))
   claim if fails { identical(self, old self) } else { @is_in(name, room) }
+  claim if succeeds { @lots[name].kind == product }
 
-  // The mix has the worst exposure among its ingredients.
-  claim if succeeds {
-    every each in ingredients { @spent(name) >= (old self).spent(each.lot) }
-  }
-
-  claim if succeeds {
-    any each in ingredients {
-      @spent(name) == (old self).spent(each.lot)
-        and @lots[name].origin == (old @lots)[each.lot].origin
-    }
-  }
-
-  // If several are equally bad, it's counted from the first one's haul.
+  // The mix has the exposure and the haul of its worst ingredient, or of the first in a tie.
   claim if succeeds {
     any i in 0..ingredients.size {
       (old self).is_first_worst(ingredients, i)
@@ -161,8 +148,10 @@ pub fn Factory.repack(edit self, name: Str, product: Product, room: Str, ingredi
     }
   }
 
-  claim if succeeds { @lots[name].kind == product }
-  claim every other: Text { other == name or @spent(other) == (old self).spent(other) }
+  // This follows from the claim above, and is kept to say plainly that a mix never hides bad fish.
+  claim if succeeds {
+    every each in ingredients { @spent(name) >= (old self).spent(each.lot) }
+  }
 
   // Fish that's left over stays where it was, with its clock running.
   claim every other: Text {
@@ -172,6 +161,9 @@ pub fn Factory.repack(edit self, name: Str, product: Product, room: Str, ingredi
   claim if succeeds { @has_used_up(ingredients, before: old self) }
   claim if succeeds { @has_recorded_mix(name, ingredients, before: old self) }
   claim @keeps_time_and_meters(before: old self)
+
+  // This follows from those above, and is kept to say plainly that no other lot is charged.
+  claim every other: Text { other == name or @spent(other) == (old self).spent(other) }
 
   if @lots.has(name) { fail Refusal.name_is_taken(name) }
   position = @find_room(room)
@@ -191,15 +183,7 @@ pub fn Factory.add(edit self, name: Str, ingredients: [Ingredient]) fails Refusa
   claim if fails { identical(self, old self) }
   claim every room: Text { @is_in(name, room) == (old self).is_in(name, room) }
 
-  // The lot has the worst exposure among what it held and what was added.
-  claim if succeeds {
-    every each in ingredients { @spent(name) >= (old self).spent(each.lot) }
-  }
-
-  claim @spent(name) == (old self).spent(name)
-    or any each in ingredients { @spent(name) == (old self).spent(each.lot) }
-
-  // It keeps its own haul, unless worse fish was added. Then it takes the first worst one's.
+  // The lot keeps its own record, unless worse fish was added. Then it takes the first worst one's.
   claim if succeeds {
     if every each in ingredients { (old self).spent(each.lot) <= (old self).spent(name) } {
       @has_record_of(name, source: name, before: old self)
@@ -211,7 +195,10 @@ pub fn Factory.add(edit self, name: Str, ingredients: [Ingredient]) fails Refusa
     }
   }
 
-  claim every other: Text { other == name or @spent(other) == (old self).spent(other) }
+  // This follows from the claim above, and is kept to say plainly that a mix never hides bad fish.
+  claim if succeeds {
+    every each in ingredients { @spent(name) >= (old self).spent(each.lot) }
+  }
 
   // Fish that's left over stays where it was, with its clock running.
   claim every other: Text {
@@ -221,6 +208,9 @@ pub fn Factory.add(edit self, name: Str, ingredients: [Ingredient]) fails Refusa
   claim if succeeds { @has_used_up(ingredients, before: old self) }
   claim if succeeds { @has_recorded_mix(name, ingredients, before: old self) }
   claim @keeps_time_and_meters(before: old self)
+
+  // This follows from those above, and is kept to say plainly that no other lot is charged.
+  claim every other: Text { other == name or @spent(other) == (old self).spent(other) }
 
   (lot, visit) = @find_aboard(name)
   @check_ingredients(ingredients)
