@@ -16,28 +16,17 @@ None.
 10. An inspection changes only the lot that it names, and not those already made from it.
 
 ## Other rules
-- A room has one sensor.
 - Heat above every band isn't counted as missing, though it costs the cautious rate.
-- A pallet is a mix. It takes its worst block's exposure, and so does whatever is later taken off it.
-- Waiting fish is whatever is in a deck room, including frozen fish that was brought out again.
-- A policy's bands and grade limits must rise strictly, and its grades and rooms need distinct names. Rates needn't rise with temperature.
-- Numbers have at most four decimal places. A rate is at most 100,000 and a limit at most 10^14, which keeps every sum exact. A temperature below absolute zero is refused.
-- Seconds put rows in order, but time is charged in whole minutes. A minute is charged to the room that the lot ends it in, so a visit that starts and ends within one minute costs nothing.
 - A minute's last reading goes by time, and then by the order given. In a live feed, that's the order of the calls.
-- If ingredients tie for the worst exposure, the mix takes its haul and minutes from the first, counting `all_of` before `part_of`. A lot that's added to keeps its own.
-- Names are compared exactly. A lot's name can't be used again, or given twice in one mix.
-- Lots that will drop in the same minute are listed in the order they were made. Lots that won't drop, or have no grade left, come last.
-- A log needs all of its columns but `found_grade`, even if it has no rows. A row with too many or too few cells is refused. So is a heading that's given twice, even a space, unless it's empty.
-- A log's header decides its separator, which may also be a tab or a bar. Only semicolons go with decimal commas, and they need them.
-- U+2212 is a minus only at the start of a `celsius`. Anywhere else, such as in a name, it's left as it is.
+- In a tie between a row's ingredients, those in `all_of` come before those in `part_of`.
+- Lots that won't drop, or have no grade left, come last in their table. Every table breaks ties as the waiting list does.
 - The five bytes that Windows-1252 leaves undefined are read as Windows reads them, as the control characters with the same numbers.
-- A log's lines end in LF or CRLF. A CR on its own is refused, except within quotes, where it's part of the cell.
 - A log with no last line ending gets its warning even if it's then refused. So does an empty file, for line 1.
 - Rows dated after the report's time must be well formed, but aren't applied, so their lots, rooms and grades aren't looked up. The command says how many there were.
 - The report's heading gives its time in UTC, and so does every time in a history.
-- A history's path follows the ingredient that the exposure came from, with ties as above. So adding worse fish to a lot replaces its earlier path.
+- A history's path follows the ingredient that the exposure came from. So adding worse fish to a lot replaces its earlier path.
 - A visit that was charged no minute has no row in a path, and doesn't split a stay. Nor does a move to the same room, or an add after which the lot keeps its own exposure.
 - An inspection is compared with the lot's exposure at the start of its minute, after any earlier rows of that minute.
-- An inspection that changed the exposure is a stay of its own, even during a visit that was charged no minute. Two in one minute are two stays. One that changed nothing isn't in a history.
-- Fish only travels forward. What's added to a bin after a block was taken from it isn't in that block, even if both rows have the same time.
+- An inspection keeps its stay even during a visit that was charged no minute, and two in one minute are two stays. One that changed nothing isn't in a history.
+- What's added to a bin after a block was taken from it isn't in that block, even if both rows have the same time.
 - Fish may come back to a lot that it once left, but no lot is listed as having gone into itself.

@@ -1,11 +1,17 @@
 # Frozen Catch Grade Clock
 
-Fish on a trawler loses grade while it waits to be frozen, and whenever it warms again. This Stet library charges each lot for every minute since hauling, and carries that exposure onto batches, blocks and pallets. An inspection can lower a grade too. A small command shows present grades, which fish will drop a grade first, and how any lot came by its grade.
+Fish on a trawler loses grade while it waits to be frozen, and whenever it warms again. This program tells the factory foreman what grade each lot has, which waiting fish will drop a grade first, and how any lot came by its grade. It's a Stet library with a small command.
 
-## The command
+A *lot* is a haul, a batch, a block or a pallet. Every minute since hauling costs it points, at a rate that depends on its room's temperature. The sum is its *exposure*, which decides its grade. A lot that's made from others takes the worst exposure among them, and a lost grade never comes back.
 
-    stet build src/gradeclock/main.stet
-    tmp/gradeclock demo/policy.json demo/handling.csv demo/temperatures.csv --at 2027-01-05T12:30:00+01:00
+## Your first report
+
+Run these two commands in this folder. They build the program and report on the files in demo/, whose figures are made up.
+
+```sh
+stet build src/gradeclock/main.stet
+tmp/gradeclock demo/policy.json demo/handling.csv demo/temperatures.csv --at 2027-01-05T12:30:00+01:00
+```
 
 ```text
 Grades at 2027-01-05T11:30:00Z
@@ -21,13 +27,124 @@ Lot  Kind    Room   °C  Grade       Spent  Limit  Drops in  Haul  Counted  Miss
 P1   pallet  hold  -24  Superior  210.285    240  2d01h32m  H1      5h30m       0m
 ```
 
-*Drops in* assumes that the lot stays where it is, at the room's present rate, even if the reading is about to run out. *Haul* is where the lot's worst fish came from, *Counted* is the time since that haul, and *Missing* is how much of it had no temperature.
+The lot that will drop a grade first is at the top, so here H3 is the most urgent.
 
-Without `--at`, the report is for now. `--all` adds the lots that are used up or finished. A mistake in a file stops the report, and exits with 1. A wrong option exits with 2, and a failed write with 3.
+- *Spent* is the lot's exposure, and *Limit* is the most that its present grade allows.
+- *Drops in* is how long that grade will last if the lot stays where it is, at the room's present rate.
+- *Haul* is where the lot's worst fish came from, and *Counted* is the time since that haul.
+- *Missing* is how much of that time had no temperature.
+
+Without `--at`, the report is for now. `--all` adds the lots that are used up or finished.
+
+A mistake in a file stops the report, and the command exits with 1. A wrong option exits with 2, and a failed write with 3.
+
+## Writing your own files
+
+The command reads a policy and two logs, and the demo's are shown here in full. The logs are CSV files, which you can keep in a spreadsheet. They may also use semicolons with decimal commas, as a Norwegian spreadsheet does.
+
+Every time needs seconds and an offset, such as `Z` for UTC or `+01:00`, so that a clock change can't repeat an hour. Rows may be in any order, and those with the same time apply from the top.
+
+### The policy
+
+```json
+{
+  "bands": [
+    {"up_to_celsius": -25, "rate": 0.001},
+    {"up_to_celsius": -18, "rate": 0.01},
+    {"up_to_celsius": 0, "rate": 0.5},
+    {"up_to_celsius": 4, "rate": 1},
+    {"up_to_celsius": 12, "rate": 2}
+  ],
+  "cautious_rate": 3,
+  "reading_lasts_minutes": 120,
+  "grades": [
+    {"name": "Superior", "limit": 240},
+    {"name": "Standard", "limit": 480},
+    {"name": "Production", "limit": 900}
+  ],
+  "rooms": [
+    {"name": "deck", "zone": "deck"},
+    {"name": "bin", "zone": "deck"},
+    {"name": "freezer", "zone": "freezer"},
+    {"name": "hold", "zone": "hold"}
+  ]
+}
+```
+
+- `bands` go from coldest to warmest. Each gives a rate, in points a minute, up to and including its temperature.
+- `cautious_rate` applies when the temperature is missing or above every band. It can't be lower than any band's rate.
+- `reading_lasts_minutes` is the longest that a reading holds.
+- `grades` go from best to worst. Fish keeps a grade until its points are above that grade's limit, and past the last limit it's `below grade`.
+- `rooms` gives each room a zone, which is `deck`, `freezer` or `hold`. Fish in a `deck` room is waiting, even if it was frozen before.
+
+### The handling log
+
+Each row says what was done with a lot.
+
+```csv
+time,action,lot,room,all_of,part_of
+2027-01-05T06:00:00Z,haul,H1,deck,,
+2027-01-05T06:30:00Z,move,H1,bin,,
+2027-01-05T07:00:00Z,block,K1,freezer,,H1
+2027-01-05T08:00:00Z,haul,H2,deck,,
+2027-01-05T08:30:00Z,batch,B1,bin,H1,H2
+2027-01-05T09:00:00Z,block,K2,freezer,,B1
+2027-01-05T10:30:00Z,pallet,P1,hold,K1,
+2027-01-05T11:00:00Z,haul,H3,deck,,
+2027-01-05T11:15:00Z,add,P1,,K2,
+```
+
+| Action | What happens to the lot | Other cells |
+|-|-|-|
+| `haul` | It comes aboard, and its clock starts | `room` |
+| `move` | It goes to another room | `room` |
+| `batch`, `block`, `pallet` | It's made from other lots | `room`, and `all_of`, `part_of` or both |
+| `add` | Other lots are added to it | `all_of`, `part_of` or both |
+| `inspect` | It's found to be of one of the policy's grades, or `below grade` | `found_grade` |
+| `finish` | It's landed, discarded or empty, and its clock stops | |
+
+`all_of` lists the lots that are used up, separated by spaces. What's left of a lot in `part_of` stays where it is, and keeps spending. Leave empty any cell that the action doesn't use.
+
+### The temperature log
+
+Each row has a reading, which holds until the room's next one or until it runs out. If the sensor has failed, leave `celsius` empty, and the temperature counts as missing.
+
+```csv
+time,room,celsius
+2027-01-05T06:00:00Z,deck,5
+2027-01-05T08:00:00Z,deck,6.5
+2027-01-05T06:00:00Z,bin,2
+2027-01-05T08:00:00Z,bin,2
+2027-01-05T10:00:00Z,bin,1.5
+2027-01-05T07:00:00Z,freezer,-34
+2027-01-05T09:00:00Z,freezer,-35
+2027-01-05T11:00:00Z,freezer,-35
+2027-01-05T10:00:00Z,hold,-24
+```
+
+## Recording an inspection
+
+An inspection can lower a lot's grade. To record one, give the handling log one more column, called `found_grade`:
+
+```csv
+time,action,lot,room,all_of,part_of,found_grade
+2027-01-05T11:00:00Z,haul,H3,deck,,,
+2027-01-05T11:10:00Z,inspect,H3,,,,Standard
+```
+
+A lot that's found to be worse than its grade takes the grade that was found, with the least exposure that gives it. That's 0.0001 above the limit of the grade before, so H3 gets 240.0001. Its clock runs on from there, and lots that were already made from it don't change.
+
+For spoiled fish, enter `below grade`, spelled as the report prints it. That gives 0.0001 above the last grade's limit. If the policy has its own grade of that name, that one is meant.
+
+Finding the grade that a lot has changes nothing, even if that's `below grade`. **Finding a better one changes nothing either,** since a lost grade never comes back. In that case the command names the inspection on standard error, and still prints the report.
 
 ## A lot's history
 
-`--history LOT` prints that lot's history in place of the report, even if it's used up or finished. With `--history H2`, the command above prints:
+`--history LOT` prints that lot's history in place of the report, even if it's used up or finished. If the lot doesn't exist at that time, the command exits with 1.
+
+```sh
+tmp/gradeclock demo/policy.json demo/handling.csv demo/temperatures.csv --at 2027-01-05T12:30:00+01:00 --history H2
+```
 
 ```text
 History of H2 at 2027-01-05T11:30:00Z
@@ -58,50 +175,42 @@ P1   pallet  hold  -24  Superior  210.285    240  2d01h32m  H1      5h30m       
 - **Made from** has every haul whose fish is in the lot, worst or not, in the order hauled.
 - **Went into** has every other lot that has received its fish, in the order they were made. Those that are used up or finished are listed only with `--all`, but the fish is always followed through them.
 
-A lot that doesn't exist at that time exits with 1.
+## Limits and rare cases
 
-## The foreman's files
+### What a report can't know
 
-demo/ has one of each, with made-up figures.
+- The command saves nothing, and starts afresh on each run. So correcting a file, or adding a late row to it, can change a grade either way.
+- *Drops in* assumes that readings keep coming, even if the present one is about to run out.
+- If a log doesn't end with a line ending, the command says on standard error that it may be cut short, and names the file and its last line. That line is still read like any other, and the exit code doesn't change. **A cut between two rows can't be noticed.**
 
-**The policy** gives a rate, in points a minute, for each band up to and including its temperature. Fish keeps a grade until its points are above that grade's limit. The cautious rate applies when the temperature is missing or above every band, and can't be lower than any band's rate. Each room's zone is `deck`, `freezer` or `hold`, and fish in a `deck` room is waiting.
+### Sensors
 
-**The temperature log** has a reading on each row. It holds until the room's next one, for at most the policy's `reading_lasts_minutes`. If a room has several temperatures in one minute, the costliest stands, even after that minute, or the later of two that cost the same.
+- A room has one sensor. If it gives several temperatures in one minute, the costliest stands, even after that minute, or the later of two that cost the same.
+- A minute with an empty reading is missing. If that's the minute's last reading, the room stays missing. Otherwise the sensor has recovered, and the minute's costliest temperature stands from the next minute. It runs out when any reading of that minute would.
+- Some sensors give -127 when they fail, so **a reading below -100 °C counts in every way as an empty one,** also in a live feed. One below absolute zero is refused. Any other reading is believed, however unlikely it is for its room.
 
-An empty `celsius` means that the sensor has failed, and that minute is missing. If the minute's last reading is empty, the room stays missing. Otherwise the sensor has recovered, and the minute's costliest temperature stands from the next minute. It runs out when any reading of that minute would.
+### Numbers and names
 
-Some sensors give -127 when they fail, so **a reading below -100 °C counts in every way as an empty one,** also in a live feed. One below absolute zero is refused. Any other reading is believed, however unlikely it is for its room.
+- Numbers have at most four decimal places. A rate is at most 100,000 and a limit at most 10^14, which keeps every sum exact. Neither can be negative, and no temperature can be below absolute zero.
+- A policy's band temperatures and grade limits must rise strictly, but its rates needn't. Its grades and its rooms need distinct names.
+- Names are compared exactly. A lot's name in a log is one word. It can't be used again, or given twice in one mix.
+- Seconds put rows in order, but time is charged in whole minutes. A minute is charged to the room that the lot ends it in, so a visit that starts and ends within one minute costs nothing.
 
-**The handling log** has an action on each row:
+### The form of a log
 
-| Action | What happens to the lot | Other cells |
-|-|-|-|
-| `haul` | It comes aboard, and its clock starts | `room` |
-| `move` | It goes to another room | `room` |
-| `batch`, `block`, `pallet` | It's made from other lots | `room`, and `all_of`, `part_of` or both |
-| `add` | Other lots are added to it | `all_of`, `part_of` or both |
-| `inspect` | It's found to be of one of the policy's grades, or `below grade` | `found_grade` |
-| `finish` | It's landed, discarded or empty, and its clock stops | |
-
-`all_of` lists the lots that are used up, separated by spaces. What's left of a lot in `part_of` stays where it is, and keeps spending.
-
-A log without inspections may leave out the column `found_grade`. A lot that's found to be worse than its grade takes the grade that was found, with the least exposure that gives it, which is 240.0001 for the demo's Standard. Its clock runs on from there, and lots that were already made from it don't change. Finding the grade that it has changes nothing. **Nor does finding a better one,** since a lost grade never comes back. The command then names that inspection on standard error, and still prints the report.
-
-For spoiled fish, enter `below grade`, spelled as the report prints it. That works like any worse grade, and gives 0.0001 above the last grade's limit. A lot that's already below grade doesn't change, and gets no note. If the policy has its own grade of that name, that one is meant.
-
-Times need seconds and an offset, so that a clock change can't repeat an hour. Rows may be in any order, and those with the same time apply from the top. A log may also use semicolons with decimal commas, as a Norwegian spreadsheet does. With any separator, a `celsius` may begin with a typographic minus (−, U+2212) in place of a hyphen. The report prints a hyphen.
-
-**A row or a header is one line,** so a note can't have several. A quoted cell that isn't closed on its own line is refused.
-
-In either log, text under a blank heading is refused, and blank cells there are fine. **Columns with other names are ignored,** even one called `part_of2`.
-
-If a log doesn't end with a line ending, the command says on standard error that it may be cut short, and names the file and its last line. That line is still read like any other, and the exit code doesn't change. **A cut between two rows can't be noticed.**
-
-Each log is read as UTF-8 if the whole file is valid UTF-8, and otherwise as Windows-1252, which a spreadsheet on Windows saves. No other encoding is read. The policy and the report are always UTF-8.
+- Lines end in LF or CRLF. **A lone CR doesn't end a line.** It's refused, except within quotes, where it's part of the cell. So two ditto marks (") can hide a row that only a lone CR separates from the one before.
+- A row or a header is one line, so a note can't have several. A quoted cell that isn't closed on its own line is refused.
+- A log needs all of its columns but `found_grade`, in any order, even if it has no rows. **Columns with other names are ignored,** even one called `part_of2`.
+- Text under a blank heading is refused, and blank cells there are fine. A row with too many or too few cells is refused. So is a heading that's given twice, even a space, unless it's empty.
+- The header decides the separator, which may be a comma, a semicolon, a tab or a bar. Only semicolons go with decimal commas, and they need them.
+- A `celsius` may begin with a typographic minus (−, U+2212), which the report prints as a hyphen. Anywhere else, such as in a name, that character is left as it is.
+- Each log is read as UTF-8 if the whole file is valid UTF-8, and otherwise as Windows-1252, which a spreadsheet on Windows saves. No other encoding is read. The policy and the report are always UTF-8.
 
 ## The library
 
-Add this folder to your own project with `stet add DIR trawler/gradeclock`. The library reads no file or clock. `logs`, `journal.replay` and `report.render` do the command's work. To follow a live feed, tell a `Factory` what happens:
+Add this folder to your own project with `stet add DIR trawler/gradeclock`. The library reads no file or clock. To do the command's work, read the logs with `logs`, replay them with `journal.replay` and lay out the result with `report.render`.
+
+To follow a live feed, tell a `Factory` what happens. This example works with the demo's policy:
 
 ```stet
 import trawler/gradeclock { Factory, Ingredient }
@@ -124,7 +233,9 @@ pub fn waiting_after_an_hour(policy_json: Str) -> List<Standing> {
 
 ## What's proved
 
-These hold for every policy. **Of a `Factory`,** for every call that returns:
+Stet's prover has checked that exposure never goes down, that a mix takes its worst ingredient's exposure, and that every minute since hauling is counted once. The lists below say exactly what's proved, and they hold for every policy.
+
+**Of a `Factory`,** for every call that returns:
 
 - A lot's exposure never goes down, and more exposure never gives a better grade. So a lost grade stays lost.
 - A mix (a new batch, block or pallet, or a lot that's added to) has exactly the worst exposure among its ingredients, with that ingredient's haul and minutes. In a tie it takes the first one's, and a lot that's added to keeps its own. What's used up is finished in that minute, and what's left over stays where it was.
@@ -163,8 +274,10 @@ A replay is proved to give each mix the worst exposure in its row. That it passe
 
 Of a history, these are only tested: which lots and rooms its path goes through, which inspections are on it, how its minutes and points are shared among them, their warmest temperatures, when and where each grade was lost, and leaving out finished lots without `--all`.
 
-The tests run the whole command on generated policies and trips, with and without inspections, and with shuffled rows, seconds and mixed offsets. They compare each report, and every lot's history, with a minute-by-minute model's, and later reports with earlier ones. They also try damaged files, logs that are cut at every byte, spare columns with and without headings, stray quotes beside mistyped rows, either minus, every character of Windows-1252, a full disk, a six-week trip with 600,000 readings, histories on such a trip with every haul going through one bin, the same with 40,320 inspections, and adding the library to another project.
-
 A policy's own rules are checked at run time, when it's read or built.
 
-The command starts afresh on each run, so correcting a file, or adding a late row to it, can change a grade either way. NOTES.md has the other rules.
+The main tests run the whole command on generated policies and trips, with and without inspections. They compare each report, and every lot's history, with those of a model that counts a minute at a time. They also compare later reports with earlier ones.
+
+Other tests give the command files with mistakes in them, such as a stray quote or a log that's cut short. Scripts try the built program on a full disk, and on a six-week trip with 600,000 readings. One more adds the library to another project.
+
+To run the proofs and then every test, use `stet prove --thorough` and `stet test --thorough --scripts`. AGENTS.md says where each subject is tested, and NOTES.md has the other rules.
