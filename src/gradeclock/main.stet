@@ -72,13 +72,15 @@ fn read_files_noting_cuts(options: Options) -> Texts {
   Texts { policy, handling, temperatures }
 }
 
-fn parse_files(options: Options, texts: Texts) -> (Policy, List<Entry>) {
-  policy = Policy.parse(texts.policy) catch e { fail bad_input(options.policy, "{e}") }
-  var entries = logs.read_temperatures(texts.temperatures) catch e {
+// The texts are taken apart, so that each one's memory is freed as soon as it's been parsed.
+fn parse_files(options: Options, take texts: Texts) -> (Policy, List<Entry>) {
+  Texts { policy: policy_text, handling, temperatures } = take texts
+  policy = Policy.parse(policy_text) catch e { fail bad_input(options.policy, "{e}") }
+  var entries = logs.read_temperatures(temperatures) catch e {
     fail bad_input(options.temperatures, "{e}")
   }
 
-  entries += logs.read_handling(texts.handling) catch e { fail bad_input(options.handling, "{e}") }
+  entries += logs.read_handling(handling) catch e { fail bad_input(options.handling, "{e}") }
   (policy, entries)
 }
 
@@ -89,26 +91,27 @@ fn blame(options: Options, refused: journal.Refused) -> BadInput {
   bad_input(file, "line {refused.entry.line}: {refused.reason}")
 }
 
-fn report_or_history(options: Options, ship: Factory) -> Text {
-  lot = options.history else return report.render(ship, shows_finished: options.all)
-  past = history.of(ship, lot) else fail BadInput { message: "{Refusal.unknown_lot(lot)}" }
-  report.render_history(past, shows_finished: options.all)
-}
-
-// Returns the text for standard output, and prints any notes on the way.
-fn make_output(options: Options) -> Text {
+// The factory at the report's time. Any notes are printed on the way.
+fn replay_files(options: Options) -> Factory {
   texts = read_files_noting_cuts(options)
   (policy, entries) = parse_files(options, texts)
   until = options.at else Timestamp.of(Clock.now())
   note_later_rows(entries, until)
   ship = journal.replay(policy, entries, until) catch refused { fail blame(options, refused) }
   for inspection in ship.overruled { print_note(report.overruled_note(inspection)) }
-  report_or_history(options, ship)
+  ship
+}
+
+fn report_or_history(options: Options) -> Text {
+  ship = replay_files(options)
+  lot = options.history else return report.render(ship, shows_finished: options.all)
+  past = history.of(ship, lot) else fail BadInput { message: "{Refusal.unknown_lot(lot)}" }
+  report.render_history(past, shows_finished: options.all)
 }
 
 fn main() -> u8 {
   options = cli.read<Options>("gradeclock") catch e { return cli.report(e) }
-  text = make_output(options) catch e {
+  text = report_or_history(options) catch e {
     return io.report(1, "gradeclock: {system.unquoted_line(e.message)}")
   }
 
